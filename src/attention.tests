@@ -1,0 +1,48 @@
+const start = MonotonicTime.distant_past()
+
+fn still(words: WordCount) -> Page { Page { words, has_new_text: false } }
+fn fresh(words: WordCount) -> Page { Page { words, has_new_text: true } }
+
+test "more words get a longer allowance, and then the same warning" {
+  (words, allowance) = each((0, 20s), (5, 23s), (300, 200s))
+  var attention = Attention.new(Pace {}, start)
+  expect attention.judge(fresh(words), start) == :reading
+  expect attention.judge(still(words), start + allowance - 1us) == :reading
+  expect attention.judge(still(words), start + allowance) == :asking(15s)
+  expect attention.judge(still(words), start + allowance + 15s - 1us) == :asking(1us)
+  expect attention.judge(still(words), start + allowance + 15s) == :gone
+}
+
+test "a warning that starts late still gets its whole time" {
+  var attention = Attention.new(Pace {}, start)
+  expect attention.judge(still(5), start + 24h) == :asking(15s)
+}
+
+test "a key answers the warning, even at its last moment" {
+  var attention = Attention.new(Pace {}, start)
+  expect attention.judge(still(5), start + 23s) == :asking(15s)
+  attention.note_key(start + 38s)
+  expect attention.judge(still(5), start + 38s) == :reading
+  expect attention.judge(still(5), start + 60s) == :reading
+  expect attention.judge(still(5), start + 61s) == :asking(15s)
+}
+
+test "new text withdraws the warning, and gets its own allowance" {
+  var attention = Attention.new(Pace {}, start)
+  expect attention.judge(still(5), start + 23s) == :asking(15s)
+  expect attention.judge(fresh(100), start + 30s) == :reading
+  expect attention.judge(still(100), start + 109s) == :reading
+  expect attention.judge(still(100), start + 110s) == :asking(15s)
+}
+
+test "a screen that blinks keeps the allowance of its text" {
+  var attention = Attention.new(Pace {}, start)
+  expect attention.judge(fresh(100), start) == :reading
+  expect attention.judge(still(0), start + 79s) == :reading
+}
+
+test "endless new text doesn't hold an empty terminal forever" {
+  var attention = Attention.new(Pace {}, start), elapsed = 0s
+  while attention.judge(fresh(100), start + elapsed) is not :gone { elapsed += 1s }
+  expect elapsed == 10m + 80s + 15s
+}
