@@ -1,0 +1,33 @@
+expect words_in("") == []
+expect words_in("┌──┐ ** -> ░░") == []
+expect words_in("│ Sól kamienna,\n135 m │") == ["Sól", "kamienna", "135", "m"]
+expect words_in("NaCl岩塩 rock") == ["NaCl", "岩", "塩", "rock"]
+
+// Shows the screens in order, and returns which of them had new text.
+fn news_in(screens: [Str]) -> List<Bool> {
+  var seen = SeenText.new(), news = List<Bool>()
+  for screen in screens { news.push(seen.measure(screen).has_new_text) }
+  news
+}
+
+test "a page that turns by itself is new, even if it's shorter" {
+  expect news_in(["The sea dried up", "Salt remained"]) == [true, true]
+}
+
+test "a table of numbers is new when it appears" {
+  expect news_in(["Tons", "Tons\n1850 400\n1900 900"]) == [true, true]
+}
+
+test "a clock, a gauge and a spinner aren't new" {
+  expect news_in(["11:59 | 14s", "12:00 / 15s", "12:01 - 16s"]) == [true, false, false]
+}
+
+test "slides are new only the first time round" {
+  expect news_in(["halite", "gypsum", "", "halite", "gypsum"]) == [true, true, false, false, false]
+}
+
+test "every word on the screen counts, whether or not it's new" {
+  var seen = SeenText.new()
+  expect seen.measure("salt salt salt") == Page { words: 3, has_new_text: true }
+  expect seen.measure("salt salt salt") == Page { words: 3, has_new_text: false }
+}
