@@ -1,0 +1,64 @@
+// Follows a tour's script against what its program shows.
+import exec { ExitStatus }
+import extra/tui { Keystroke }
+import ./gallery { Tour }
+
+// Tours type at a person's speed, so that onlookers can follow.
+const key_interval = 150ms
+
+// The last screen stays this long, which also catches a crash that the last key caused.
+const closing_pause = 2s
+
+type Move = wait_for(Text) | press(Keystroke) | pause(Duration)
+
+pub type Outcome = finished | crashed(ExitStatus) | lost(expected: Text)
+pub type Cue = wait | press(Keystroke) | end(Outcome)
+
+pub type Player {
+  moves: List<Move>,
+  patience: Duration,
+  position: Size = 0,
+  move_began: MonotonicTime,
+}
+
+pub fn Player.new(tour: Tour, welcome: Str, patience: Duration, now: MonotonicTime) -> Player {
+  var moves: List<Move> = [:wait_for(welcome)]
+  for step in tour.steps {
+    match step {
+      :wait_for(text) => moves.push(:wait_for(text))
+      :type_text(text) => for char in text.chars {
+        moves.push(:press(Keystroke { key: :char(char) }))
+      }
+      :press(keystroke) => moves.push(:press(keystroke))
+      :pause(length) => moves.push(:pause(length))
+    }
+  }
+
+  moves.push(:pause(closing_pause))
+  Player { moves, patience, move_began: now }
+}
+
+pub fn Player.has_seen_welcome(self) -> Bool { @position > 0 }
+
+// Makes at most one move. `exit` is how the program ended, if it has. A tour may quit its program
+// with its last key, but any other exit is a crash.
+pub fn Player.advance(edit self, screen: Str, exit: ExitStatus?, now: MonotonicTime) -> Cue {
+  if exit is some(status) {
+    has_keys_left = @moves[@position..].any(move => move is :press(_))
+    if has_keys_left or status is not :exited(0) { return :end(:crashed(status)) }
+  }
+
+  move = @moves.get(@position) else return :end(:finished)
+  elapsed = now - @move_began
+  match move {
+    :wait_for(text) => if not screen.contains(text) {
+      return if elapsed < @patience { :wait } else { :end(:lost(text)) }
+    }
+    :press(_) => if elapsed < key_interval { return :wait }
+    :pause(length) => if elapsed < length { return :wait }
+  }
+
+  @position += 1
+  @move_began = now
+  if move is :press(keystroke) { :press(keystroke) } else { :wait }
+}
