@@ -1,0 +1,51 @@
+// Each copy of an exhibit gets an empty folder as its home, so that what it saves for one visitor
+// isn't there for the next.
+import file_details
+import io
+
+pub type Homes {
+  root: Path,
+  absolute_root: Text,
+  // Begins each name, so that a home that an earlier run couldn't remove is never in the way.
+  run_id: Int,
+  _lock: io.Lock,
+}
+
+// Removes the homes that a kill or a power cut left behind. Fails with `:busy` if another host is
+// using the folder.
+pub fn Homes.open(work_folder: Path) -> Homes {
+  root: Path = "{work_folder}/docent-homes"
+  io.make_private_folders(root)
+  lock = io.lock("{root}/", 0s)
+  homes = Homes {
+    root,
+    absolute_root: io.real_path(root),
+    run_id: Random.below(1 << 32),
+    _lock: lock,
+  }
+
+  homes.remove_all()
+  homes
+}
+
+pub data Home { path: Path, absolute_path: Text }
+
+pub fn Homes.create(self, serial: Int) -> Home {
+  name = @name_of(serial)
+  path: Path = "{@root}/{name}"
+  file_details.make_folder(path, 0o700, durable: false)
+  Home { path, absolute_path: "{@absolute_root}/{name}" }
+}
+
+pub fn Homes.remove(self, serial: Int) { remove_home("{@root}/{@name_of(serial)}") }
+
+pub fn Homes.remove_all(self) {
+  for name in io.list_names(@root) { remove_home("{@root}/{name}") }
+}
+
+fn Homes.name_of(self, serial: Int) -> Text { "{@run_id.hex(8)}-{serial}" }
+
+// No home is used twice, so one that can't be removed needn't close the gallery.
+fn remove_home(path: Path) {
+  io.remove_tree(path, durable: false) catch e { Log.line("couldn't remove a copy's home: {e}") }
+}
