@@ -1,0 +1,84 @@
+// Keeps a fresh copy of an exhibit waiting at its welcome screen.
+import ./gallery { Exhibit }
+import ./instances { Instance, Processes, Report }
+
+// The wait before a restart doubles, so that a broken exhibit doesn't flood the log.
+const first_retry_delay = 1s
+const max_retry_delay = 1m
+
+pub type Standby {
+  pub readonly exhibit: Exhibit,
+  patience: Duration,
+  instance: Instance? = none,
+  // When the copy started, or when the next one will.
+  start_time: MonotonicTime,
+  welcome_last_seen: MonotonicTime? = none,
+  retry_delay: Duration = first_retry_delay,
+}
+  claim if @instance is some(waiting) { waiting.id.typist == :visitor and waiting.is_untouched }
+
+pub fn Standby.new(exhibit: Exhibit, patience: Duration, now: MonotonicTime) -> Standby {
+  Standby { exhibit, patience, start_time: now }
+}
+
+pub fn Standby.is_ready(self) -> Bool { @welcome_last_seen is not none }
+
+pub fn Standby.ready_instance(self) -> read Instance? {
+  if @is_ready() and @instance is some(waiting) { waiting } else { none }
+}
+
+// Starts a copy when one is due, and gives up on one that has died or isn't at its welcome screen.
+pub fn Standby.tend(edit self, edit processes: Processes, now: MonotonicTime) {
+  waiting = @instance else {
+    if now >= @start_time {
+      @instance = processes.start(@exhibit.command, :visitor)
+      @start_time = now
+    }
+
+    return
+  }
+
+  if waiting.exit is some(status) {
+    @retry_later(edit processes, instances.describe_exit(status), now)
+  } else if @shows_welcome() {
+    @welcome_last_seen = now
+    if now - @start_time >= @patience { @retry_delay = first_retry_delay }
+  } else if now - (@welcome_last_seen else @start_time) >= @patience {
+    @retry_later(edit processes, "isn't at its welcome screen", now)
+  }
+}
+
+// Returns the waiting copy, even if it's still loading. If that has died or moved on from its
+// welcome screen, a new one is started. The next `tend` starts its replacement.
+pub fn Standby.hand_over(edit self, edit processes: Processes) -> Instance {
+  claim result.id.typist == :visitor and result.is_untouched
+
+  has_died = @instance is some(waiting) and waiting.exit is not none
+  if has_died or (@is_ready() and not @shows_welcome()) { @discard(edit processes) }
+  @welcome_last_seen = none
+  @instance.take() else processes.start(@exhibit.command, :visitor)
+}
+
+pub fn Standby.receive(edit self, edit processes: Processes, report: Report) {
+  if edit @instance is some(waiting) { waiting.receive(edit processes, report) }
+}
+
+pub fn Standby.fit(edit self, processes: Processes) {
+  if edit @instance is some(waiting) { waiting.fit(processes) }
+}
+
+fn Standby.shows_welcome(self) -> Bool {
+  @instance is some(waiting) and waiting.text().contains(@exhibit.welcome)
+}
+
+fn Standby.retry_later(edit self, edit processes: Processes, reason: LogLine, now: MonotonicTime) {
+  Log.line("{@exhibit.name}: the waiting copy {reason}; starting another in {@retry_delay}")
+  @discard(edit processes)
+  @start_time = now + @retry_delay
+  @retry_delay = min(@retry_delay * 2, max_retry_delay)
+}
+
+fn Standby.discard(edit self, edit processes: Processes) {
+  if @instance.take() is some(waiting) { processes.kill(waiting) }
+  @welcome_last_seen = none
+}

@@ -1,0 +1,63 @@
+import clock { FakeRandom }
+import exec { FakeExec, FakeStreams, Script, Scripts }
+import system { FakeDisk, FakeLog }
+import tasks
+import ./homes { Homes }
+import ./instances { ScreenSize }
+
+with Fs, Disk, FileInfo, FileControl = FakeDisk.new(),
+  Random = FakeRandom.new(),
+  Exec, Scripts = FakeExec.new(),
+  Net = FakeStreams.new(),
+  Log = FakeLog.new()
+
+type Bench { standby: Standby, processes: Processes }
+
+fn Bench.new(script: Script) -> Bench {
+  Exec.register("brine", script)
+  exhibit = Exhibit { name: "Brine", command: ["brine"], welcome: "Hello" }
+  Bench {
+    standby: Standby.new(exhibit, 10s, Clock.monotonic()),
+    processes: Processes.new(Homes.open("work"), "/gallery", ScreenSize { columns: 20, rows: 2 }),
+  }
+}
+
+fn Bench.run_for(edit self, length: Duration) {
+  end = Clock.monotonic() + length
+  while Clock.monotonic() < end {
+    @standby.tend(edit @processes, Clock.monotonic())
+    tasks.limit_waits(100ms, () => @processes.wait())
+    while @processes.next_report() is some(report) { @standby.receive(edit @processes, report) }
+  }
+}
+
+test "the copy that's handed over is already at its welcome screen, and is replaced" {
+  var bench = Bench.new(Script { steps: [:sleep(5s), :stdout("Hello"), :read_to_end] })
+  bench.run_for(4s)
+  expect not bench.standby.is_ready()
+  bench.run_for(1m)
+  expect bench.standby.hand_over(edit bench.processes).text().contains("Hello")
+  expect not bench.standby.is_ready()
+  bench.run_for(6s)
+  expect bench.standby.is_ready() and Exec.calls.size == 2 and Log.lines == []
+}
+
+test "a program that keeps dying is restarted less and less often" {
+  var bench = Bench.new(Script { steps: [:stdout("Hello")], code: 1 })
+  bench.run_for(3m)
+  delays = Log.lines.map(line => copy (line.cut_last(' ').1 else ""))
+  expect delays == ["1s", "2s", "4s", "8s", "16s", "32s", "60s", "60s"]
+}
+
+test "a copy that never reaches its welcome screen is replaced" {
+  var bench = Bench.new(Script { steps: [:stdout("Loading"), :read_to_end] })
+  bench.run_for(12s)
+  expect Exec.calls.size == 2 and Exec.signals.has(:kill)
+}
+
+test "a copy that has left its welcome screen by itself isn't handed over" {
+  var bench =
+    Bench.new(Script { steps: [:stdout("Hello"), :sleep(5s), :stdout("\rAsleep"), :read_to_end] })
+  bench.run_for(6s)
+  expect bench.standby.hand_over(edit bench.processes).id.serial == 2
+}
