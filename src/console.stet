@@ -1,0 +1,56 @@
+// The event loop, which connects the host to the real terminal.
+import io
+import tasks
+import terminal { Screen }
+import extra/tui
+import ./gallery { Gallery }
+import ./homes { Homes }
+import ./host { Host }
+import ./instances { Processes, ScreenSize }
+import ./view
+
+const frame_interval = 40ms
+
+// Runs until the task is canceled or the terminal fails.
+pub fn run(screen: Screen, gallery: Gallery, gallery_folder: Str, work_folder: Path) {
+  processes = Processes.new(Homes.open(work_folder), gallery_folder, exhibit_size(screen))
+  var host = Host.new(gallery, processes, Clock.monotonic())
+  serve(edit host, screen) catch e {
+    host.shut_down()
+    fail e
+  }
+
+  host.shut_down()
+}
+
+fn serve(edit host: Host, screen: Screen) {
+  var display = tui.Display.new(tui.Modes { paste: false, palette: terminal.palette(:output) })
+  var next_frame = Clock.monotonic()
+  loop {
+    (_, was_resized, _) = tasks.race(
+      () => host.wait(),
+      () => screen.wait_for_resize(),
+      () => tasks.sleep(max(next_frame - Clock.monotonic(), 0s)),
+    )
+    if tasks.is_canceled() { return }
+
+    now = Clock.monotonic()
+    host.receive()
+    if was_resized {
+      host.resize(exhibit_size(screen))
+      display.invalidate()
+    }
+
+    if now >= next_frame {
+      host.advance(now)
+      drawing = display.draw(host.picture().frame(screen.size()))
+      if not drawing.is_empty() { io.write_stdout(drawing) }
+      next_frame = Clock.monotonic() + frame_interval
+    }
+  }
+}
+
+fn exhibit_size(screen: Screen) -> ScreenSize {
+  (columns, rows) = screen.size()
+  view.exhibit_size(columns, rows)
+}

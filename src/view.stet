@@ -1,0 +1,43 @@
+// What the host itself draws: the bar on the bottom row, and cards that replace an exhibit's
+// screen.
+import extra/tui { Frame, Run, Style }
+import ./instances { ScreenSize }
+
+// Returns the part of a terminal of this size that's left for an exhibit.
+pub fn exhibit_size(columns: tui.Dimension, rows: tui.Dimension) -> ScreenSize {
+  ScreenSize { columns, rows: max(rows - 1, 1) }
+}
+
+pub data Picture { body: Frame, title: Text, hint: Text = "" }
+
+pub fn Picture.frame(self, terminal_size: (Int, Int)) -> Frame {
+  var frame = Frame.new(terminal_size)
+  frame.put_frame(0, 0, @body)
+  frame.cursor = @body.cursor
+
+  // On a narrow terminal, the hint matters more than the title.
+  row = @body.rows
+  hint_column = max(frame.columns - tui.display_width(@hint) - 1, 0)
+  frame.put(0, row, " ".repeat(frame.columns), Style { reverse: true })
+  frame.put(1, row, tui.truncate(@title, max(hint_column - 3, 0)), Style { reverse: true })
+  frame.put(hint_column, row, @hint, Style { reverse: true, bold: true })
+  frame
+}
+
+// Returns a screen with just this text in its middle.
+pub fn card(size: ScreenSize, heading: Str, message: Str) -> Frame {
+  runs = [
+    Run { text: "{heading}\n\n", style: Style { bold: true, color: :yellow } },
+    Run { text: message },
+  ]
+
+  var rows = tui.wrap(runs, size.columns)
+  top = max((size.rows - rows.size) / 2, 0)
+  var frame = Frame.new((size.columns, size.rows))
+  for index, edit row in rows {
+    tui.trim_row_end(edit row)
+    frame.put_row((size.columns - tui.row_width(row)) / 2, top + index, row)
+  }
+
+  frame
+}
