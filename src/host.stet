@@ -1,22 +1,37 @@
-// Decides what's on the terminal. The exhibits take turns.
+// Decides what's on the terminal. The exhibits take turns, each with its welcome screen and then
+// one of its tours.
 import ./gallery { Gallery }
 import ./instances { Processes, ScreenSize }
+import ./player { Outcome }
+import ./repertoire { Repertoire }
+import ./showing { Showing }
 import ./standby { Standby }
 import ./view { Picture }
 
-const welcome_time = 20s
+// How long a welcome screen is shown before a tour, and when there is no tour to follow it.
+const short_welcome = 3s
+const long_welcome = 20s
 
 // An exhibit's place in the rotation.
-type Bay { standby: Standby }
+type Bay { standby: Standby, repertoire: Repertoire }
 
-type Stage = welcome(since: MonotonicTime)
+type Stage = welcome(since: MonotonicTime) | tour(Showing)
 
-pub type Host { processes: Processes, bays: List<Bay>, current: Size = 0, stage: Stage }
+pub type Host {
+  processes: Processes,
+  patience: Duration,
+  bays: List<Bay>,
+  current: Size = 0,
+  stage: Stage,
+}
 
 pub fn Host.new(gallery: Gallery, take processes: Processes, now: MonotonicTime) -> Host {
-  bays =
-    gallery.exhibits.map(exhibit => Bay { standby: Standby.new(exhibit, gallery.patience, now) })
-  Host { processes, bays, stage: :welcome(now) }
+  bays = gallery.exhibits.map(exhibit => Bay {
+    standby: Standby.new(exhibit, gallery.patience, now),
+    repertoire: Repertoire.new(exhibit.tours.size, gallery.retire_after),
+  })
+
+  Host { processes, patience: gallery.patience, bays, stage: :welcome(now) }
 }
 
 // Waits until a program has something for `receive`. Canceling it loses nothing.
@@ -26,26 +41,74 @@ pub fn Host.wait(edit self) { @processes.wait() }
 pub fn Host.receive(edit self) {
   while @processes.next_report() is some(report) {
     for edit bay in @bays { bay.standby.receive(edit @processes, report) }
+    match edit @stage {
+      :welcome(_) => {}
+      :tour(showing) => showing.receive(edit @processes, report)
+    }
   }
 }
 
 pub fn Host.resize(edit self, size: ScreenSize) {
   @processes.size = size
   for edit bay in @bays { bay.standby.fit(@processes) }
+  match edit @stage {
+    :welcome(_) => {}
+    :tour(showing) => showing.fit(@processes)
+  }
 }
 
 // Does whatever has become due. Call it before each `picture`.
 pub fn Host.advance(edit self, now: MonotonicTime) {
   for edit bay in @bays { bay.standby.tend(edit @processes, now) }
 
-  match @stage {
-    :welcome(since) => if now - since >= welcome_time { @move_on(now) }
+  match edit @stage {
+    :welcome(since) => if now - since >= @bays[@current].welcome_time() { @start_tour(now) }
+    :tour(showing) => if showing.advance(edit @processes, now) is some(outcome) {
+      @bays[@current].record(showing.tour, outcome)
+      @move_on(now)
+    }
+  }
+}
+
+fn Bay.welcome_time(self) -> Duration {
+  if @standby.is_ready() and not @repertoire.has_tours() { long_welcome } else { short_welcome }
+}
+
+// A tour isn't tried while its exhibit is out of order, or it would be retired for no fault of its
+// own.
+fn Host.start_tour(edit self, now: MonotonicTime) {
+  edit bay = @bays[@current]
+  if not bay.standby.is_ready() { return @move_on(now) }
+  tour = bay.repertoire.pick() else return @move_on(now)
+  showing = Showing.start(edit @processes, bay.standby.exhibit, tour, @patience, now)
+  @set_stage(:tour(showing))
+}
+
+fn Bay.record(edit self, tour: Size, outcome: Outcome) {
+  @repertoire.record(tour, outcome is :finished)
+  failure: LogLine = match outcome {
+    :finished => return
+    :crashed(status) => "crashed: its program {instances.describe_exit(status)}"
+    :lost(expected) => "lost its place: it never saw {expected}"
+  }
+
+  exhibit = @standby.exhibit
+  subject: LogLine = "tour {exhibit.tours[tour].name} of {exhibit.name}"
+  Log.line("{subject} {failure}")
+  if @repertoire.is_retired(tour) { Log.line("{subject} is retired") }
+}
+
+// The copy that was on stage is never used again.
+fn Host.set_stage(edit self, take next: Stage) {
+  match replace(edit @stage, next) {
+    :welcome(_) => {}
+    :tour(showing) => @processes.kill(showing.instance)
   }
 }
 
 fn Host.move_on(edit self, now: MonotonicTime) {
   @current = @next_ready_bay() else @current
-  @stage = :welcome(now)
+  @set_stage(:welcome(now))
 }
 
 // An exhibit isn't advertised while it has no copy to hand over.
@@ -63,6 +126,11 @@ pub fn Host.picture(self) -> Picture {
   title = standby.exhibit.name
   match @stage {
     :welcome(_) => welcome_picture(standby, title, @processes.size)
+    :tour(showing) if showing.is_loading() => welcome_picture(standby, title, @processes.size)
+    :tour(showing) => Picture {
+      body: showing.instance.frame(),
+      title: "{title} - demonstration: {standby.exhibit.tours[showing.tour].name}",
+    }
   }
 }
 

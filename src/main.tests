@@ -2,7 +2,7 @@
 import exec { Script, ScriptStep }
 import tasks
 import extra/tui
-import server/scenarios { HostProcess, run_command, start_command }
+import server/scenarios { HostProcess, becomes_true, run_command, start_command }
 
 with scenarios
 
@@ -33,8 +33,12 @@ fn with_gallery(exhibits: [Text], programs: [(Str, Script)], scene: fn(HostProce
 fn pass(time: Duration) { _ = tasks.sleep(time) }
 
 fn screen(host: HostProcess) -> Text {
+  // The simulated terminal is sent the log at once, where a real one has it held back.
+  var drawn = host.terminal_output()
+  for line in host.stderr().lines() { drawn = drawn.replace("{line}\n", "") }
+
   var pane = tui.Pane.new(80, 24, 0)
-  _ = pane.push(host.terminal_output().bytes)
+  _ = pane.push(drawn)
   pane.frame(0).text()
 }
 
@@ -84,5 +88,50 @@ test "a mistake in the gallery file is named" {
   scenarios.run(main, autostart: false, files: [("gallery.json", file.bytes)], () => {
     result = run_command("gallery.json --work work")
     expect result.exit_code == 2 and result.stderr.contains("retire_afterr")
+  })
+}
+
+const pump_tour = `{"name": "pumps", "steps": [{"type": "###"}, {"expect": "Pumping"}]}`
+const lost_tour = `{"name": "myth", "steps": [{"expect": "Atlantis"}, {"type": "#"}]}`
+
+fn pumps() -> Script { program("brine", [:read_until("###"), :stdout("Pumping")]) }
+
+test "a tour plays again and again, each time on a new copy" {
+  with_gallery([exhibit("brine", [pump_tour])], [("brine", pumps())], host => {
+    pass(3s)
+    expect screen(host).contains("Pumping") and screen(host).contains("demonstration: pumps")
+    pass(30s)
+    expect Exec.stdin_of(0) == "" and Exec.calls.size == 7
+    for tour_copy in 1..7 { expect Exec.stdin_of(tour_copy) == "###" }
+    expect not host.stderr().contains("tour pumps")
+  })
+}
+
+test "a tour that loses its place three times is retired, and the other plays on" {
+  with_gallery([exhibit("brine", [lost_tour, pump_tour])], [("brine", pumps())], host => {
+    pass(2m)
+    expect becomes_true(6s, () => screen(host).contains("Pumping"))
+    log = host.stderr()
+    expect log.count("tour myth of brine lost its place: it never saw Atlantis") == 3
+    expect log.count("is retired") == 1 and log.contains("tour myth of brine is retired")
+  })
+}
+
+test "a tour that crashes three times is retired, and the welcome screen stays" {
+  crashing = Script { steps: [:stdout("Welcome"), :read_until("##")], code: 9 }
+  with_gallery([exhibit("brine", [pump_tour])], [("brine", crashing)], host => {
+    pass(1m)
+    expect screen(host).contains("Welcome") and Exec.calls.size == 4
+    log = host.stderr()
+    expect log.count("crashed: its program exited with code 9") == 3
+    expect log.contains("tour pumps of brine is retired")
+  })
+}
+
+test "an exhibit that's out of order doesn't lose its tours" {
+  with_gallery([exhibit("brine", [pump_tour])], [], host => {
+    pass(1m)
+    Exec.register("brine", pumps())
+    expect becomes_true(20s, () => screen(host).contains("Pumping"))
   })
 }

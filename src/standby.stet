@@ -72,7 +72,7 @@ fn Standby.shows_welcome(self) -> Bool {
 }
 
 fn Standby.retry_later(edit self, edit processes: Processes, reason: LogLine, now: MonotonicTime) {
-  Log.line("{@exhibit.name}: the waiting copy {reason}; starting another in {@retry_delay}")
+  Log.line("the waiting copy of {@exhibit.name} {reason}; starting another in {@retry_delay}")
   @discard(edit processes)
   @start_time = now + @retry_delay
   @retry_delay = min(@retry_delay * 2, max_retry_delay)
