@@ -1,4 +1,5 @@
 // The event loop, which connects the host to the real terminal.
+import error
 import io
 import tasks
 import terminal { Screen }
@@ -7,6 +8,7 @@ import ./gallery { Gallery }
 import ./homes { Homes }
 import ./host { Host }
 import ./instances { Processes, ScreenSize }
+import ./keyboard { Keyboard }
 import ./view
 
 const frame_interval = 40ms
@@ -25,12 +27,14 @@ pub fn run(screen: Screen, gallery: Gallery, gallery_folder: Str, work_folder: P
 
 fn serve(edit host: Host, screen: Screen) {
   var display = tui.Display.new(tui.Modes { paste: false, palette: terminal.palette(:output) })
+  var keyboard = Keyboard.new(Clock.monotonic())
   var next_frame = Clock.monotonic()
   loop {
-    (_, was_resized, _) = tasks.race(
+    (_, was_resized, _, input) = tasks.race(
       () => host.wait(),
       () => screen.wait_for_resize(),
       () => tasks.sleep(max(next_frame - Clock.monotonic(), 0s)),
+      () => Stdin.read(4096),
     )
     if tasks.is_canceled() { return }
 
@@ -41,12 +45,23 @@ fn serve(edit host: Host, screen: Screen) {
       display.invalidate()
     }
 
-    if now >= next_frame {
+    keys = keyboard.read(typed_bytes(input), now)
+    for key in keys { host.press(key) }
+
+    if now >= next_frame or not keys.is_empty() {
       host.advance(now)
       drawing = display.draw(host.picture().frame(screen.size()))
       if not drawing.is_empty() { io.write_stdout(drawing) }
       next_frame = Clock.monotonic() + frame_interval
     }
+  }
+}
+
+fn typed_bytes(take input: Stdin.read) -> List<u8> {
+  match take input {
+    :ok(bytes) => bytes
+    :timed_out | :canceled => []
+    :closed | :failed(_) | :malformed => fail error.other("the keyboard can't be read")
   }
 }
 

@@ -1,5 +1,6 @@
 // Decides what's on the terminal. The exhibits take turns, each with its welcome screen and then
-// one of its tours.
+// one of its tours, until a visitor presses a key.
+import extra/tui
 import ./gallery { Gallery }
 import ./instances { Processes, ScreenSize }
 import ./player { Outcome }
@@ -7,15 +8,18 @@ import ./repertoire { Repertoire }
 import ./showing { Showing }
 import ./standby { Standby }
 import ./view { Picture }
+import ./visit { Visit }
 
 // How long a welcome screen is shown before a tour, and when there is no tour to follow it.
 const short_welcome = 3s
 const long_welcome = 20s
 
+const invitation = "Press any key to begin"
+
 // An exhibit's place in the rotation.
 type Bay { standby: Standby, repertoire: Repertoire }
 
-type Stage = welcome(since: MonotonicTime) | tour(Showing)
+type Stage = welcome(since: MonotonicTime) | tour(Showing) | visit(Visit)
 
 pub type Host {
   processes: Processes,
@@ -44,6 +48,7 @@ pub fn Host.receive(edit self) {
     match edit @stage {
       :welcome(_) => {}
       :tour(showing) => showing.receive(edit @processes, report)
+      :visit(visit) => visit.receive(edit @processes, report)
     }
   }
 }
@@ -54,7 +59,25 @@ pub fn Host.resize(edit self, size: ScreenSize) {
   match edit @stage {
     :welcome(_) => {}
     :tour(showing) => showing.fit(@processes)
+    :visit(visit) => visit.fit(@processes)
   }
+}
+
+// Takes a key from the real keyboard. The one that begins a visit isn't passed on, since it
+// wasn't aimed at the welcome screen.
+pub fn Host.press(edit self, key: tui.Event) {
+  claim @stage is :visit(_)
+
+  match edit @stage {
+    :welcome(_) | :tour(_) => @begin_visit()
+    :visit(visit) => visit.press(edit @processes, key)
+  }
+}
+
+fn Host.begin_visit(edit self) {
+  if not @bays[@current].standby.is_ready() { @current = @next_ready_bay() else @current }
+  instance = @bays[@current].standby.hand_over(edit @processes)
+  @set_stage(:visit(Visit.new(instance)))
 }
 
 // Does whatever has become due. Call it before each `picture`.
@@ -67,6 +90,7 @@ pub fn Host.advance(edit self, now: MonotonicTime) {
       @bays[@current].record(showing.tour, outcome)
       @move_on(now)
     }
+    :visit(_) => {}
   }
 }
 
@@ -103,6 +127,7 @@ fn Host.set_stage(edit self, take next: Stage) {
   match replace(edit @stage, next) {
     :welcome(_) => {}
     :tour(showing) => @processes.kill(showing.instance)
+    :visit(visit) => @processes.kill(visit.instance)
   }
 }
 
@@ -130,7 +155,9 @@ pub fn Host.picture(self) -> Picture {
     :tour(showing) => Picture {
       body: showing.instance.frame(),
       title: "{title} - demonstration: {standby.exhibit.tours[showing.tour].name}",
+      hint: invitation,
     }
+    :visit(visit) => Picture { body: visit.instance.frame(), title }
   }
 }
 
@@ -138,7 +165,7 @@ fn welcome_picture(standby: Standby, title: Str, size: ScreenSize) -> Picture {
   waiting = standby.ready_instance()
     else return Picture { body: view.card(size, title, "This exhibit isn't ready yet."), title }
 
-  Picture { body: waiting.frame(), title }
+  Picture { body: waiting.frame(), title, hint: invitation }
 }
 
 pub fn Host.shut_down(edit self) { @processes.shut_down() }

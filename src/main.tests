@@ -6,6 +6,9 @@ import server/scenarios { HostProcess, becomes_true, run_command, start_command 
 
 with scenarios
 
+// Less than a frame, but enough for a few calls of the fakes, which take 2 ms each.
+const moment = 20ms
+
 // An exhibit that greets, takes these steps and then waits.
 fn program(name: Str, steps: List<ScriptStep> = []) -> Script {
   greeting: List<ScriptStep> = [:stdout("Welcome to {name}\r\n")]
@@ -133,5 +136,41 @@ test "an exhibit that's out of order doesn't lose its tours" {
     pass(1m)
     Exec.register("brine", pumps())
     expect becomes_true(20s, () => screen(host).contains("Pumping"))
+  })
+}
+
+// In these tests only tours type #, and the first copy to start is the one that waits.
+test "a key at any point of a tour swaps in the waiting copy, which gets no scripted key" {
+  delay = each(0ms, 2000ms, 2040ms, 2240ms, 2300ms, 2400ms, 2560ms, 4000ms, 4640ms)
+  with_gallery([exhibit("brine", [pump_tour])], [("brine", pumps())], host => {
+    pass(delay)
+    host.type_text("xAda")
+    pass(moment)
+    expect screen(host).words().list() == ["Welcome", "to", "brine", "brine"]
+    pass(10s)
+    expect Exec.stdin_of(0) == "Ada"
+    for other in 1..Exec.calls.size { expect Exec.stdin_of(other).trim_chars("#") == "" }
+  })
+}
+
+test "a visitor gets the exhibit that's on show, or the next if that's out of order" {
+  (delay, name) = each((0s, "brine"), (10s, "brine"), (30s, "shaft"))
+  programs = [("brine", program("brine")), ("shaft", program("shaft"))]
+  with_gallery([exhibit("missing"), exhibit("brine"), exhibit("shaft")], programs, host => {
+    pass(delay)
+    host.type_text(" ")
+    pass(moment)
+    expect screen(host).words().list() == ["Welcome", "to", name, name]
+  })
+}
+
+test "all of a first key is dropped, and control keys don't stop the host" {
+  with_gallery([exhibit("brine")], [("brine", program("brine"))], host => {
+    for piece in ["\u{1b}[1", "5~", "\u{3}\u{1a}"] {
+      host.type_text(piece)
+      pass(100ms)
+    }
+
+    expect Exec.stdin_of(0) == "\u{3}\u{1a}" and host.exit_code() is none
   })
 }
