@@ -29,6 +29,10 @@ fn serve(edit host: Host, screen: Screen) {
   var display = tui.Display.new(tui.Modes { paste: false, palette: terminal.palette(:output) })
   var keyboard = Keyboard.new(Clock.monotonic())
   var next_frame = Clock.monotonic()
+
+  // The host's clock stops while it waits for the terminal, so that a stalled line uses up neither
+  // a reading allowance nor a warning that nobody can see yet.
+  var time_writing = 0s
   loop {
     (_, was_resized, _, input) = tasks.race(
       () => host.wait(),
@@ -38,7 +42,7 @@ fn serve(edit host: Host, screen: Screen) {
     )
     if tasks.is_canceled() { return }
 
-    now = Clock.monotonic()
+    now = Clock.monotonic() - time_writing
     host.receive()
     if was_resized {
       host.resize(exhibit_size(screen))
@@ -46,15 +50,21 @@ fn serve(edit host: Host, screen: Screen) {
     }
 
     keys = keyboard.read(typed_bytes(input), now)
-    for key in keys { host.press(key) }
+    for key in keys { host.press(key, now) }
 
-    if now >= next_frame or not keys.is_empty() {
-      host.advance(now)
-      drawing = display.draw(host.picture().frame(screen.size()))
-      if not drawing.is_empty() { io.write_stdout(drawing) }
+    if Clock.monotonic() >= next_frame or not keys.is_empty() {
+      // A key that has only begun to arrive may be the answer to a warning.
+      if not keyboard.is_mid_key() { host.advance(now) }
+      time_writing += timed_write(display.draw(host.picture().frame(screen.size())))
       next_frame = Clock.monotonic() + frame_interval
     }
   }
+}
+
+fn timed_write(drawing: Str) -> Duration {
+  began = Clock.monotonic()
+  if not drawing.is_empty() { io.write_stdout(drawing) }
+  Clock.monotonic() - began
 }
 
 fn typed_bytes(take input: Stdin.read) -> List<u8> {

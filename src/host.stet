@@ -1,6 +1,7 @@
 // Decides what's on the terminal. The exhibits take turns, each with its welcome screen and then
 // one of its tours, until a visitor presses a key.
 import extra/tui
+import ./attention { Pace }
 import ./gallery { Gallery }
 import ./instances { Processes, ScreenSize }
 import ./player { Outcome }
@@ -23,6 +24,7 @@ type Stage = welcome(since: MonotonicTime) | tour(Showing) | visit(Visit)
 
 pub type Host {
   processes: Processes,
+  pace: Pace,
   patience: Duration,
   bays: List<Bay>,
   current: Size = 0,
@@ -35,7 +37,7 @@ pub fn Host.new(gallery: Gallery, take processes: Processes, now: MonotonicTime)
     repertoire: Repertoire.new(exhibit.tours.size, gallery.retire_after),
   })
 
-  Host { processes, patience: gallery.patience, bays, stage: :welcome(now) }
+  Host { processes, pace: gallery.reading, patience: gallery.patience, bays, stage: :welcome(now) }
 }
 
 // Waits until a program has something for `receive`. Canceling it loses nothing.
@@ -65,19 +67,20 @@ pub fn Host.resize(edit self, size: ScreenSize) {
 
 // Takes a key from the real keyboard. The one that begins a visit isn't passed on, since it
 // wasn't aimed at the welcome screen.
-pub fn Host.press(edit self, key: tui.Event) {
+pub fn Host.press(edit self, key: tui.Event, now: MonotonicTime) {
   claim @stage is :visit(_)
 
   match edit @stage {
-    :welcome(_) | :tour(_) => @begin_visit()
-    :visit(visit) => visit.press(edit @processes, key)
+    :welcome(_) | :tour(_) => @begin_visit(now)
+    :visit(visit) if visit.is_restart(key) => @begin_visit(now)
+    :visit(visit) => visit.press(edit @processes, key, now)
   }
 }
 
-fn Host.begin_visit(edit self) {
+fn Host.begin_visit(edit self, now: MonotonicTime) {
   if not @bays[@current].standby.is_ready() { @current = @next_ready_bay() else @current }
   instance = @bays[@current].standby.hand_over(edit @processes)
-  @set_stage(:visit(Visit.new(instance)))
+  @set_stage(:visit(Visit.new(instance, @pace, now)))
 }
 
 // Does whatever has become due. Call it before each `picture`.
@@ -90,7 +93,7 @@ pub fn Host.advance(edit self, now: MonotonicTime) {
       @bays[@current].record(showing.tour, outcome)
       @move_on(now)
     }
-    :visit(_) => {}
+    :visit(visit) => if visit.judge(now) is :gone { @move_on(now) }
   }
 }
 
@@ -157,7 +160,7 @@ pub fn Host.picture(self) -> Picture {
       title: "{title} - demonstration: {standby.exhibit.tours[showing.tour].name}",
       hint: invitation,
     }
-    :visit(visit) => Picture { body: visit.instance.frame(), title }
+    :visit(visit) => visit_picture(visit, title, @processes.size)
   }
 }
 
@@ -166,6 +169,18 @@ fn welcome_picture(standby: Standby, title: Str, size: ScreenSize) -> Picture {
     else return Picture { body: view.card(size, title, "This exhibit isn't ready yet."), title }
 
   Picture { body: waiting.frame(), title, hint: invitation }
+}
+
+fn visit_picture(visit: Visit, title: Str, size: ScreenSize) -> Picture {
+  // The warning hides the whole screen, since whoever sees it may be the next visitor.
+  if visit.verdict is :asking(time_left) {
+    seconds = time_left.micros().ceil_div(1s.micros()).with_noun("second", "seconds")
+    message = "Press any key to carry on.\nOtherwise this exhibit starts afresh in {seconds}."
+    return Picture { body: view.card(size, "Are you still there?", message), title }
+  }
+
+  hint = if visit.has_program_ended() { "Press Enter to start again" } else { "" }
+  Picture { body: visit.instance.frame(), title, hint }
 }
 
 pub fn Host.shut_down(edit self) { @processes.shut_down() }

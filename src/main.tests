@@ -174,3 +174,100 @@ test "all of a first key is dropped, and control keys don't stop the host" {
     expect Exec.stdin_of(0) == "\u{3}\u{1a}" and host.exit_code() is none
   })
 }
+
+const warning = "Are you still there?"
+
+// Begins a visit, in which the visitor signs a guestbook whose program then takes these steps.
+// That leaves five words on the screen, which have an allowance of 23 seconds.
+fn with_signed_guestbook(steps: List<ScriptStep>, scene: fn(HostProcess)) {
+  signing: List<ScriptStep> = [
+    :stdout("Welcome, sign here\r\n"),
+    :read_until("Ada"),
+    :stdout("Hello Ada"),
+  ]
+  with_gallery([exhibit("book")], [("book", Script { steps: signing + steps })], host => {
+    host.type_text(" Ada")
+    scene(host)
+  })
+}
+
+test "an abandoned session is warned and then reset, and the next visitor sees none of it" {
+  with_signed_guestbook([:read_to_end], host => {
+    pass(22.9s)
+    expect screen(host).contains("Hello Ada")
+    shown_to_first = host.terminal_output().size
+    pass(300ms)
+    expect screen(host).contains("15 seconds") and not screen(host).contains("Ada")
+    pass(14.7s)
+    expect screen(host).contains("1 second.") and Exec.signals == []
+    pass(500ms)
+    expect screen(host).contains("Press any key to begin") and Exec.signals.has(:kill)
+    host.type_text(" Bo")
+    pass(1s)
+    expect Exec.stdin_of(1) == "Bo" and not host.terminal_output()[shown_to_first..].contains("Ada")
+  })
+}
+
+test "any key answers the warning, and isn't typed into the exhibit" {
+  key = each("q", "\r", "\u{1b}", "\u{1b}[99~")
+  with_signed_guestbook([:read_to_end], host => {
+    for _ in 0..2 {
+      pass(37s)
+      expect screen(host).contains(warning)
+      host.type_text(key)
+      pass(200ms)
+      expect screen(host).contains("Hello Ada") and Exec.stdin_of(0) == "Ada"
+    }
+  })
+}
+
+test "a key that's still arriving as the warning ends answers it" {
+  with_signed_guestbook([:read_to_end], host => {
+    pass(37.8s)
+    host.type_text("\u{1b}[1")
+    pass(800ms)
+    host.type_text("5~")
+    pass(moment)
+    expect screen(host).contains("Hello Ada")
+  })
+}
+
+test "a long page that comes by itself gets its own allowance" {
+  with_signed_guestbook([:sleep(30s), :stdout(" salt".repeat(10)), :read_to_end], host => {
+    pass(29s)
+    expect screen(host).contains(warning)
+    pass(29.9s)
+    expect screen(host).contains("salt")
+    pass(300ms)
+    expect screen(host).contains(warning)
+  })
+}
+
+test "a ticking clock doesn't keep a session" {
+  var ticks = List<ScriptStep>()
+  for second in 0..100 { ticks.extend([:stdout("\u{1b}[5H{second}"), :sleep(1s)]) }
+  with_signed_guestbook(ticks, host => {
+    pass(40s)
+    expect screen(host).contains("Press any key to begin")
+  })
+}
+
+test "the last screen of a program that has ended gets its allowance and its warning" {
+  with_signed_guestbook([], host => {
+    pass(22s)
+    expect screen(host).contains("Hello Ada") and screen(host).contains("Press Enter")
+    pass(15s)
+    expect screen(host).contains(warning)
+    pass(2s)
+    expect screen(host).contains("Press any key to begin")
+  })
+}
+
+test "Enter restarts a program that has ended, without what was typed meanwhile" {
+  with_signed_guestbook([], host => {
+    pass(1s)
+    host.type_text(" Lovelace\rBo")
+    pass(1s)
+    expect Exec.stdin_of(1) == "Bo" and not screen(host).contains("Ada")
+  })
+}

@@ -1,18 +1,44 @@
 // One visitor's session with an exhibit.
 import extra/tui
+import ./attention { Attention, Pace, Verdict }
 import ./instances { Instance, Processes, Report }
+import ./reading { SeenText }
 
-pub type Visit { pub readonly instance: Instance }
+pub type Visit {
+  pub readonly instance: Instance,
+  pub readonly verdict: Verdict = :reading,
+  attention: Attention,
+  seen: SeenText,
+}
   claim @instance.id.typist == :visitor
 
-pub fn Visit.new(take instance: Instance) -> Visit {
+pub fn Visit.new(take instance: Instance, pace: Pace, now: MonotonicTime) -> Visit {
   proved require instance.id.typist == :visitor and instance.is_untouched
 
-  Visit { instance }
+  Visit { instance, attention: Attention.new(pace, now), seen: SeenText.new() }
 }
 
-pub fn Visit.press(edit self, edit processes: Processes, key: tui.Event) {
-  @instance.press(edit processes, :visitor, key)
+// A key that answers the warning isn't passed on, since it wasn't aimed at the exhibit.
+pub fn Visit.press(edit self, edit processes: Processes, key: tui.Event, now: MonotonicTime) {
+  claim @verdict is :reading and @attention.last_key == now and @attention.warned_at is none
+
+  if @verdict is :reading { @instance.press(edit processes, :visitor, key) }
+  @verdict = :reading
+  @attention.note_key(now)
+  @seen = SeenText.new()
+}
+
+pub fn Visit.has_program_ended(self) -> Bool { @instance.exit is not none }
+
+// Only Enter restarts a program that has ended. If any key did, the rest of a name that was being
+// typed as it crashed would go into the new copy.
+pub fn Visit.is_restart(self, key: tui.Event) -> Bool {
+  @has_program_ended() and @verdict is :reading and key is :key(:enter, _)
+}
+
+pub fn Visit.judge(edit self, now: MonotonicTime) -> Verdict {
+  @verdict = @attention.judge(@seen.measure(@instance.text()), now)
+  @verdict
 }
 
 pub fn Visit.receive(edit self, edit processes: Processes, report: Report) {
