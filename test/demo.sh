@@ -1,0 +1,12 @@
+#!/bin/sh
+# Plays every tour of the demo gallery, with shorter pauses.
+set -eu
+. "$(dirname "$0")/helpers.sh"
+
+cp "$(dirname "$0")"/../demo/* .
+sed -i 's/"pause": [0-9]*/"pause": 0.2/g' gallery.json
+start_host gallery.json
+for tour in 'the old sea' 'signing in' 'horses and brine' 'signing in'; do
+  wait_for shows "demonstration: $tour"
+done
+check test ! -s log

@@ -1,0 +1,38 @@
+# Helpers for the scripts that run the built program, $PROGRAM, with tmux as its terminal.
+if ! command -v tmux > /dev/null; then
+  echo 'tmux is not installed' > "$SKIP_FILE"
+  exit 0
+fi
+
+terminal() { tmux -f /dev/null -S "./socket$starts" "$@"; }
+starts=0
+trap 'terminal kill-server 2> /dev/null || true' EXIT
+
+# start_host GALLERY [COLUMNS ROWS]: sets $host to its process ID.
+start_host() {
+  starts=$((starts + 1))
+  terminal new-session -d -x "${2:-80}" -y "${3:-24}" "exec '$PROGRAM' $1 --work work 2>> log"
+  host=$(terminal display-message -p '#{pane_pid}')
+}
+
+press() { terminal send-keys "$@"; }
+shows() { terminal capture-pane -p -S - | grep -qF -- "$1"; }
+not() { ! "$@"; }
+is_running() { grep -qs '^State:.[^Z]' "/proc/$1/status"; }
+
+check() {
+  if "$@"; then return; fi
+  echo "not true: $*"
+  cat log
+  terminal capture-pane -p | head -n 30
+  exit 1
+}
+
+# Waits up to 30 seconds for a test to pass.
+wait_for() {
+  for _ in $(seq 300); do
+    if "$@"; then return; fi
+    sleep 0.1
+  done
+  check "$@"
+}
