@@ -1,0 +1,105 @@
+#!/bin/sh
+# Tests visits with real processes, files and signals.
+set -eu
+. "$(dirname "$0")/helpers.sh"
+
+# This exhibit does its best to leak: it saves each line in three places, shows what it finds there
+# as it starts, and leaves a daemon behind.
+cat > book.sh <<'END'
+#!/bin/sh
+trap '' TERM HUP
+cat book "$HOME/home" "$TMPDIR/temp" 2> /dev/null
+echo Welcome
+while read -r line; do
+  echo "$line" | tee -a book "$HOME/home" "$TMPDIR/temp" > /dev/null
+  (setsid sleep 120 & echo $! > "$1/daemon")
+  echo "signed $line on $(stty size)"
+done
+END
+chmod +x book.sh
+cat > gallery.json <<'END'
+{
+  "reading": {"base_seconds": 3, "words_per_minute": 6000, "warning_seconds": 3},
+  "exhibits": [{
+    "name": "Book", "command": ["./book.sh", "./"], "welcome": "Welcome",
+    "tours": [{"name": "hashes", "steps": [{"type": "########################################"}]}]
+  }]
+}
+END
+
+sign() {
+  press Space "$1" Enter
+  wait_for shows "signed $1"
+  daemon=$(cat daemon)
+}
+
+is_saved() { grep -rqs "$1" work; }
+
+# flow TCOOFF|TCOON: stops or restarts the host's output, as a serial terminal may.
+flow() {
+  python3 -c "import termios; termios.tcflow(0, termios.$1)" \
+    < "$(terminal display-message -p '#{pane_tty}')"
+}
+
+echo 'A visitor interrupts a tour as it types.'
+start_host gallery.json
+wait_for shows '##'
+sign Ada
+check not shows '#'
+check is_saved Ada
+check is_running "$daemon"
+
+echo 'They leave, and nothing of theirs stays.'
+wait_for shows 'Are you still there?'
+wait_for shows 'Press any key to begin'
+wait_for not is_running "$daemon"
+wait_for not is_saved Ada
+
+echo 'Nor does a copy that starts later find it. Ctrl-D ends this one.'
+sign Bo
+check not shows Ada
+press C-d
+wait_for shows 'Press Enter to start again'
+press Enter Cy Enter
+wait_for shows 'signed Cy on 23 80'
+check not shows Ada
+
+echo 'Control keys neither kill nor freeze an exhibit, and a resize reaches it.'
+terminal resize-window -x 100 -y 30
+signs_at_new_size() { press C-c C-z C-s 'C-\' C-u Di Enter; shows 'signed Di on 29 100'; }
+wait_for signs_at_new_size
+
+echo "A warning that can't be shown doesn't run out."
+flow TCOOFF
+sleep 9
+flow TCOON
+wait_for shows 'Are you still there?'
+press Space
+wait_for shows 'signed Di'
+
+echo 'A killed host takes its copies with it, and the next one clears their files.'
+kill -KILL "$host"
+wait_for not is_running "$(cat daemon)"
+check is_saved Di
+start_host gallery.json
+wait_for shows Welcome
+check not is_saved Di
+
+echo 'SIGTERM leaves nothing behind.'
+sign Ed
+kill -TERM "$host"
+wait_for not is_running "$host"
+check not is_running "$daemon"
+check not is_saved Ed
+
+echo 'Nor does losing the terminal.'
+start_host gallery.json
+wait_for shows Welcome
+sign Flo
+terminal kill-server
+wait_for not is_running "$host"
+check not is_running "$daemon"
+check not is_saved Flo
+
+echo 'The log has nothing but a note on the daemon that Ctrl-D left behind.'
+check not grep -v 'the processes that it left running were killed' log
