@@ -71,6 +71,14 @@ pub fn Attention.note_key(edit self, now: MonotonicTime) {
   self = Attention.new(@pace, now)
 }
 
+// Whether a whole warning has gone by, which began only after the reading allowance.
+pub spec fn Attention.has_ignored_warning(self, now: MonotonicTime) -> Bool {
+  @warned_at is some(warned)
+    and now - warned >= @pace.warning
+    and is_time_to_read(@pace, @words, warned - @last_key)
+    and is_time_to_read(@pace, @words, warned - @reading_since)
+}
+
 // The caller shows the warning for as long as this returns `:asking`.
 pub fn Attention.judge(edit self, page: Page, now: MonotonicTime) -> Verdict {
   require @last_key <= @reading_since <= now
@@ -82,9 +90,8 @@ pub fn Attention.judge(edit self, page: Page, now: MonotonicTime) -> Verdict {
   // A visitor is gone only after the whole warning, which began only once they'd had time to
   // read this screen, counting from their last key and from its newest text.
   claim if result is :gone {
-    old @warned_at is some(warned)
-      and now - warned >= @pace.warning
-      and is_time_to_read(@pace, page.words, warned - @last_key)
+    (old self).has_ignored_warning(now)
+      and old @warned_at is some(warned)
       and is_time_to_read(@pace, page.words, warned - old @reading_since)
   }
 
@@ -95,7 +102,7 @@ pub fn Attention.judge(edit self, page: Page, now: MonotonicTime) -> Verdict {
   }
 
   // Nothing else puts off the warning, or the reset after it.
-  claim @words <= max(old @words, page.words)
+  claim page.words <= @words <= max(old @words, page.words)
   claim if old @warned_at is none and is_time_to_read(@pace, @words, now - @reading_since) {
     result is :asking(_)
   }

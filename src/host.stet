@@ -3,7 +3,7 @@
 import extra/tui
 import ./attention { Pace }
 import ./gallery { Gallery }
-import ./instances { Processes, ScreenSize }
+import ./instances { Instance, InstanceId, Processes, ScreenSize }
 import ./player { Outcome }
 import ./repertoire { Repertoire }
 import ./showing { Showing }
@@ -31,6 +31,10 @@ pub type Host {
   stage: Stage,
 }
 
+spec fn Host.visitor_copy(self) -> InstanceId? {
+  if @stage is :visit(visit) { visit.instance.id } else { none }
+}
+
 pub fn Host.new(gallery: Gallery, take processes: Processes, now: MonotonicTime) -> Host {
   bays = gallery.exhibits.map(exhibit => Bay {
     standby: Standby.new(exhibit, gallery.patience, now),
@@ -45,6 +49,9 @@ pub fn Host.wait(edit self) { @processes.wait() }
 
 // Output from a copy that has been discarded finds no screen to go to.
 pub fn Host.receive(edit self) {
+  claim @visitor_copy() == (old self).visitor_copy()
+  claim Instance.press never called
+
   while @processes.next_report() is some(report) {
     for edit bay in @bays { bay.standby.receive(edit @processes, report) }
     match edit @stage {
@@ -56,6 +63,9 @@ pub fn Host.receive(edit self) {
 }
 
 pub fn Host.resize(edit self, size: ScreenSize) {
+  claim @visitor_copy() == (old self).visitor_copy()
+  claim Instance.press never called
+
   @processes.size = size
   for edit bay in @bays { bay.standby.fit(@processes) }
   match edit @stage {
@@ -69,6 +79,12 @@ pub fn Host.resize(edit self, size: ScreenSize) {
 // wasn't aimed at the welcome screen.
 pub fn Host.press(edit self, key: tui.Event, now: MonotonicTime) {
   claim @stage is :visit(_)
+  claim before Instance.press(_, _, typist, sent) { typist == :visitor and sent == key }
+
+  // No key resets a program that's still running.
+  claim if old @stage is :visit(visit) and visit.instance.exit is none {
+    @visitor_copy() == visit.instance.id
+  }
 
   match edit @stage {
     :welcome(_) | :tour(_) => @begin_visit(now)
@@ -85,6 +101,14 @@ fn Host.begin_visit(edit self, now: MonotonicTime) {
 
 // Does whatever has become due. Call it before each `picture`.
 pub fn Host.advance(edit self, now: MonotonicTime) {
+  // A key that nobody pressed goes only to a copy that no visitor can ever be given.
+  claim before Instance.press(target, _, _, _) { target.id.typist == :script }
+
+  // A visitor keeps their copy until they've had their allowance and ignored a warning.
+  claim if old @stage is :visit(visit) and not visit.attention.has_ignored_warning(now) {
+    @visitor_copy() == visit.instance.id
+  }
+
   for edit bay in @bays { bay.standby.tend(edit @processes, now) }
 
   match edit @stage {

@@ -1,6 +1,7 @@
 // docent GALLERY --work FOLDER
 //
 // Demonstrates terminal exhibits while nobody is there, and hands them to visitors.
+import children { Children }
 import cli
 import io
 import settings
@@ -8,6 +9,10 @@ import tasks
 import terminal
 import ./console
 import ./gallery { Gallery }
+import ./instances { Instance }
+
+// A program is sent nothing but the keys of its own typist, and answers to its own queries.
+claim never uses Children.send except [Instance.press, Instance.receive]
 
 // How long the host has, after a signal, to kill its copies and remove their homes.
 const shutdown_grace = 15s

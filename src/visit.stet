@@ -7,7 +7,7 @@ import ./reading { SeenText }
 pub type Visit {
   pub readonly instance: Instance,
   pub readonly verdict: Verdict = :reading,
-  attention: Attention,
+  pub readonly attention: Attention,
   seen: SeenText,
 }
   claim @instance.id.typist == :visitor
@@ -37,6 +37,9 @@ pub fn Visit.is_restart(self, key: tui.Event) -> Bool {
 }
 
 pub fn Visit.judge(edit self, now: MonotonicTime) -> Verdict {
+  claim @instance.id == old @instance.id and @verdict == result
+  claim if result is :gone { (old @attention).has_ignored_warning(now) }
+
   @verdict = @attention.judge(@seen.measure(@instance.text()), now)
   @verdict
 }
