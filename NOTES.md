@@ -1,5 +1,18 @@
 # Notes
 
+## Open questions
+- **What if the next visitor arrives before the reset?** The host can't tell two people apart, so
+  they find the last one's session. The warning hides the screen, but any key brings it back. A
+  "start over" key would help, and isn't offered because the spec allows no reset without an
+  unanswered warning.
+- **May a visitor restart a program that has ended?** We assumed so. Its last screen stays, with
+  the usual allowance and warning, and Enter starts a fresh copy sooner.
+- **What's the allowance of an exhibit that never stops writing new text?** Taken literally it has
+  no end, and the terminal would never be reset. So text that comes more than `follow_seconds`
+  (ten minutes) after the last key no longer restarts the allowance. The warning still comes first.
+- **Should retirement outlast a restart?** It doesn't, so restarting the host is how a mended tour
+  gets another chance.
+
 ## Rules that must always hold
 1. No scripted key ever reaches a visitor's session.
 2. A reset comes only after the screen's reading allowance and an unanswered warning.
@@ -7,3 +20,23 @@
 4. A visitor's first key gives them a copy that nobody has typed into, at once.
 5. A terminal that has been left always goes back to its tours.
 6. A tour that keeps crashing or losing its place is retired, and a tour that works never is.
+
+## Other rules
+- The key that begins a visit, and the key that answers a warning, aren't passed to the exhibit.
+- A visitor gets the exhibit that's on show, or the next working one if that isn't ready.
+- Exhibits take turns, with 3 seconds of welcome screen and then one tour. One that has no tours
+  left shows its welcome screen for 20 seconds. One that isn't ready is skipped.
+- A tour types a key about every 150 ms, and its last screen stays for 2 seconds.
+- Any exit during a tour is a crash, except one with code 0 after the tour's last key.
+- A tour that a visitor interrupts has neither failed nor finished.
+- A waiting copy that dies, or isn't at its welcome screen for `patience_seconds`, is replaced after
+  a second. That delay doubles, up to a minute, while it keeps happening.
+- A word is a run of letters and digits, or one wide letter, as in Chinese.
+- Text is new if, since the last key, the screen hasn't had that word or that many words. Words with
+  digits only count toward the number, so clocks and looping animations don't keep a session.
+- New text that restarts the allowance also withdraws the warning.
+- Ctrl-C, Ctrl-Z, Ctrl-\ and Ctrl-S are ordinary keys, unless an exhibit turns their meanings on.
+- The mouse isn't used.
+- Time that's spent waiting for a stalled terminal counts toward no allowance, warning or tour.
+- The homes are in `docent-homes` in the work folder, which is emptied at each start. One that
+  can't be removed is logged, and never used again.
