@@ -49,9 +49,7 @@ fn serve(edit host: Host, screen: Screen) {
       display.invalidate()
     }
 
-    keys = keyboard.read(typed_bytes(input), now)
-    for key in keys { host.press(key, now) }
-
+    keys = pass_keys(edit keyboard, edit host, typed_bytes(input), now)
     if Clock.monotonic() >= next_frame or not keys.is_empty() {
       // A key that has only begun to arrive may be the answer to a warning.
       if not keyboard.is_mid_key() { host.advance(now) }
@@ -59,6 +57,24 @@ fn serve(edit host: Host, screen: Screen) {
       next_frame = Clock.monotonic() + frame_interval
     }
   }
+}
+
+// Gives the host every key that these bytes complete, and returns those keys.
+fn pass_keys(
+  edit keyboard: Keyboard,
+  edit host: Host,
+  bytes: [u8],
+  now: MonotonicTime,
+) -> List<tui.Event> {
+  claim last Keyboard.read returned keys and keys == result
+  claim Host.press.calls.size == result.size
+  claim before Host.press(_, key, time) {
+    last Keyboard.read returned keys and keys.get(Host.press.calls.size) == key and time == now
+  }
+
+  keys = keyboard.read(bytes, now)
+  for key in keys { host.press(key, now) }
+  keys
 }
 
 fn timed_write(drawing: Str) -> Duration {

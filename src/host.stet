@@ -78,12 +78,18 @@ pub fn Host.resize(edit self, size: ScreenSize) {
 // Takes a key from the real keyboard. The one that begins a visit isn't passed on, since it
 // wasn't aimed at the welcome screen.
 pub fn Host.press(edit self, key: tui.Event, now: MonotonicTime) {
-  claim @stage is :visit(_)
+  // Any key ends the warning, and starts the allowance again.
+  claim @stage is :visit(visit)
+    and visit.verdict is :reading
+    and visit.attention.warned_at is none
+    and visit.attention.last_key == now
+    and visit.attention.reading_since == now
+
   claim before Instance.press(_, _, typist, sent) { typist == :visitor and sent == key }
 
-  // No key resets a program that's still running.
-  claim if old @stage is :visit(visit) and visit.instance.exit is none {
-    @visitor_copy() == visit.instance.id
+  // The only key that ends a visit is Enter, on the last screen of a program that has ended.
+  claim if old @stage is :visit(visit) and @visitor_copy() != visit.instance.id {
+    visit.instance.exit is not none and visit.verdict is :reading and key is :key(:enter, _)
   }
 
   match edit @stage {

@@ -26,3 +26,10 @@ test "nothing that was typed before a silence changes the next key" (earlier: Li
   _ = keyboard.read("", start + 1s)
   expect keyboard.read("b", start + 1m) == [:key(:char('b'), :plain)]
 }
+
+test "every byte is a key, with Alt or without, even if it isn't UTF-8" {
+  var keyboard = Keyboard.new(start)
+  at_once = keyboard.read(concat([each("", "\u{1b}"), [u8(each(0..256))]]), start)
+  after_silence = keyboard.read("", start + 1s)
+  expect at_once.size + after_silence.size > 0 and not keyboard.is_mid_key()
+}

@@ -9,10 +9,16 @@ import tasks
 import terminal
 import ./console
 import ./gallery { Gallery }
+import ./host { Host }
 import ./instances { Instance }
+import ./keyboard { Keyboard }
 
 // A program is sent nothing but the keys of its own typist, and answers to its own queries.
 claim never uses Children.send except [Instance.press, Instance.receive]
+
+// A visitor's keys come only from the keyboard, and none is read without being passed on.
+claim never uses Host.press except [console.pass_keys]
+claim never uses Keyboard.read except [console.pass_keys]
 
 // How long the host has, after a signal, to kill its copies and remove their homes.
 const shutdown_grace = 15s

@@ -209,7 +209,7 @@ test "an abandoned session is warned and then reset, and the next visitor sees n
 }
 
 test "any key answers the warning, and isn't typed into the exhibit" {
-  key = each("q", "\r", "\u{1b}", "\u{1b}[99~")
+  key = each("q", "\r", "\t", "\u{3}", "\u{1b}", "\u{1b}[99~")
   with_signed_guestbook([:read_to_end], host => {
     for _ in 0..2 {
       pass(37s)
