@@ -180,6 +180,25 @@ fn Host.next_ready_bay(self) -> Size? {
 }
 
 pub fn Host.picture(self) -> Picture {
+  // With nobody there, the only screens that are read are a tour's and an untouched copy's. In a
+  // visit, only the visitor's own is, and not even that during the warning.
+  claim before Instance.frame(shown) {
+    match @stage {
+      :welcome(_) => shown.is_untouched
+      :tour(showing) => shown.is_untouched or shown.id == showing.instance.id
+      :visit(visit) => shown.id == visit.instance.id and visit.attention.warned_at is none
+    }
+  }
+
+  // A visitor sees their copy, or the warning for as long as that is being timed.
+  claim if @stage is :visit(visit) {
+    if visit.attention.warned_at is none {
+      last Instance.frame returned frame and identical(result.body, frame)
+    } else {
+      last warning_card returned card and identical(result.body, card)
+    }
+  }
+
   standby = @bays[@current].standby
   title = standby.exhibit.name
   match @stage {
@@ -202,15 +221,22 @@ fn welcome_picture(standby: Standby, title: Str, size: ScreenSize) -> Picture {
 }
 
 fn visit_picture(visit: Visit, title: Str, size: ScreenSize) -> Picture {
-  // The warning hides the whole screen, since whoever sees it may be the next visitor.
-  if visit.verdict is :asking(time_left) {
-    seconds = time_left.micros().ceil_div(1s.micros()).with_noun("second", "seconds")
-    message = "Press any key to carry on.\nOtherwise this exhibit starts afresh in {seconds}."
-    return Picture { body: view.card(size, "Are you still there?", message), title }
+  match visit.verdict {
+    :reading => Picture {
+      body: visit.instance.frame(),
+      title,
+      hint: if visit.has_program_ended() { "Press Enter to start again" } else { "" },
+    }
+    :asking(time_left) => Picture { body: warning_card(size, time_left), title }
+    :gone => Picture { body: warning_card(size, 0s), title }
   }
+}
 
-  hint = if visit.has_program_ended() { "Press Enter to start again" } else { "" }
-  Picture { body: visit.instance.frame(), title, hint }
+// The warning hides the whole screen, since whoever sees it may be the next visitor.
+fn warning_card(size: ScreenSize, time_left: Duration) -> tui.Frame {
+  seconds = time_left.micros().ceil_div(1s.micros()).with_noun("second", "seconds")
+  message = "Press any key to carry on.\nOtherwise this exhibit starts afresh in {seconds}."
+  view.card(size, "Are you still there?", message)
 }
 
 pub fn Host.shut_down(edit self) { @processes.shut_down() }

@@ -103,6 +103,14 @@ fn start_options(home: Home, size: ScreenSize) -> exec.Start {
 pub fn Processes.wait(edit self) { @children.wait() }
 
 pub fn Processes.next_report(edit self) -> Report? {
+  // Output is reported under the name of the copy that wrote it.
+  claim if result is some(report) and report.activity is :output(bytes) {
+    last Children<InstanceId>.next returned some(event)
+      and event is :output(writer, written) | :error(writer, written)
+      and writer == report.id
+      and written == bytes
+  }
+
   loop {
     match try @children.next() {
       :output(id, bytes) | :error(id, bytes) => return Report { id, activity: :output(bytes) }

@@ -11,6 +11,8 @@ pub type Visit {
   seen: SeenText,
 }
   claim @instance.id.typist == :visitor
+  // The verdict decides what's drawn, so a warning is never timed while the exhibit is on show.
+  claim (@verdict is :reading) == (@attention.warned_at is none)
 
 pub fn Visit.new(take instance: Instance, pace: Pace, now: MonotonicTime) -> Visit {
   proved require instance.id.typist == :visitor and instance.is_untouched
