@@ -1,5 +1,6 @@
 // Decides what's on the terminal. The exhibits take turns, each with its welcome screen and then
 // one of its tours, until a visitor presses a key.
+import children { Children }
 import extra/tui
 import ./attention { Pace }
 import ./gallery { Gallery }
@@ -29,6 +30,20 @@ pub type Host {
   bays: List<Bay>,
   current: Size = 0,
   stage: Stage,
+}
+  // A copy that leaves the stage is killed.
+  claim every pub method {
+    if (old self).staged_copy() is some(id) and @staged_copy() != id {
+      Children<InstanceId>.stop(key: id) called
+    }
+  }
+
+spec fn Host.staged_copy(self) -> InstanceId? {
+  match @stage {
+    :welcome(_) => none
+    :tour(showing) => showing.instance.id
+    :visit(visit) => visit.instance.id
+  }
 }
 
 spec fn Host.visitor_copy(self) -> InstanceId? {
@@ -157,10 +172,10 @@ fn Bay.record(edit self, tour: Size, outcome: Outcome) {
 
 // The copy that was on stage is never used again.
 fn Host.set_stage(edit self, take next: Stage) {
-  match replace(edit @stage, next) {
+  match take replace(edit @stage, next) {
     :welcome(_) => {}
-    :tour(showing) => @processes.kill(showing.instance)
-    :visit(visit) => @processes.kill(visit.instance)
+    :tour(showing) => showing.end(edit @processes)
+    :visit(visit) => visit.end(edit @processes)
   }
 }
 

@@ -25,6 +25,7 @@ pub type Processes {
   pub size: ScreenSize,
   started_count: Int = 0,
 }
+  claim every method { @started_count >= old @started_count }
 
 // One copy of an exhibit. Its screen is kept only here, so it's gone when the copy is.
 pub unique type Instance {
@@ -45,6 +46,9 @@ pub fn Processes.new(take homes: Homes, gallery_folder: Str, size: ScreenSize) -
 // A start that fails is reported later, as an exit.
 pub fn Processes.start(edit self, command: CommandWords, typist: Typist) -> Instance {
   claim result.id.typist == typist and result.is_untouched
+
+  // No two copies have the same id, so none gets another's output or is killed in its place.
+  claim old @started_count < result.id.serial <= @started_count
 
   @started_count += 1
   id = InstanceId { typist, serial: @started_count }
@@ -111,6 +115,11 @@ pub fn Processes.next_report(edit self) -> Report? {
       and written == bytes
   }
 
+  // A copy's home is removed once it has ended.
+  claim after Children<InstanceId>.next(_) returned some(:exited(id, _)) {
+    Homes.remove(serial: id.serial) called
+  }
+
   loop {
     match try @children.next() {
       :output(id, bytes) | :error(id, bytes) => return Report { id, activity: :output(bytes) }
@@ -124,7 +133,12 @@ pub fn Processes.next_report(edit self) -> Report? {
   }
 }
 
-pub fn Processes.kill(edit self, instance: Instance) { @children.stop(instance.id) }
+// This uses the copy up, so one that's still on stage or waiting can't have been killed.
+pub fn Processes.kill(edit self, take instance: Instance) {
+  claim before Children<InstanceId>.stop(_, id) { id == instance.id }
+
+  @children.stop(instance.id)
+}
 
 pub fn Processes.shut_down(edit self) {
   @children.stop_all()

@@ -42,10 +42,11 @@ test "a program's query about its cursor is answered" {
 test "a killed copy's home goes with it" {
   Exec.register("quiz", Script { steps: [:sleep(24h)], ignores_signals: true })
   var processes = new_processes()
-  var quiz = processes.start(["quiz"], :visitor)
+  quiz = processes.start(["quiz"], :visitor)
   expect io.list_names("work/docent-homes").size == 1
   processes.kill(quiz)
-  run_to_exit(edit processes, edit quiz)
+  processes.wait()
+  expect processes.next_report()?.activity is some(:exited(_))
   expect Exec.signals.has(:kill) and io.list_names("work/docent-homes") == []
 }
 

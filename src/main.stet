@@ -10,7 +10,7 @@ import terminal
 import ./console
 import ./gallery { Gallery }
 import ./host { Host }
-import ./instances { Instance }
+import ./instances { Instance, Processes }
 import ./keyboard { Keyboard }
 
 // A program is sent nothing but the keys of its own typist, and answers to its own queries.
@@ -19,6 +19,9 @@ claim never uses Children.send except [Instance.press, Instance.receive]
 // A visitor's keys come only from the keyboard, and none is read without being passed on.
 claim never uses Host.press except [console.pass_keys]
 claim never uses Keyboard.read except [console.pass_keys]
+
+// Until the host shuts down, a copy is stopped only by giving it up.
+claim never uses Children.stop except [Processes.kill, Processes.shut_down]
 
 // How long the host has, after a signal, to kill its copies and remove their homes.
 const shutdown_grace = 15s

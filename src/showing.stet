@@ -39,3 +39,5 @@ pub fn Showing.receive(edit self, edit processes: Processes, report: Report) {
 }
 
 pub fn Showing.fit(edit self, processes: Processes) { @instance.fit(processes) }
+
+pub fn Showing.end(take self, edit processes: Processes) { processes.kill(take @instance) }

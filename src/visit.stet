@@ -51,3 +51,5 @@ pub fn Visit.receive(edit self, edit processes: Processes, report: Report) {
 }
 
 pub fn Visit.fit(edit self, processes: Processes) { @instance.fit(processes) }
+
+pub fn Visit.end(take self, edit processes: Processes) { processes.kill(take @instance) }
