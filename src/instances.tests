@@ -57,3 +57,29 @@ test "./ is the gallery's folder, and a missing program is an exit" {
   expect Exec.calls == [["/gallery/quiz", "-f", "/gallery/rocks"]]
   expect quiz.exit == :failed(:missing)
 }
+
+test "a copy inherits no folder to save in, and can't dump core" {
+  var processes = new_processes()
+  _quiz = processes.start(["quiz"], each(Typist.all))
+  start = Exec.start_settings[0]
+  home = "/here/work/docent-homes/{io.list_names("work/docent-homes")[0]}"
+  for name in ["HOME", "TMPDIR"] {
+    expect start.settings.last_where(entry => entry.name == name) is some(setting)
+      and setting.value == home
+  }
+
+  for name in ["XDG_CACHE_HOME", "XDG_CONFIG_HOME", "XDG_DATA_HOME", "XDG_STATE_HOME"] {
+    expect start.settings.last_where(entry => entry.name == name) is some(setting)
+      and setting.unsets_
+  }
+
+  expect start.limits.has(exec.ResourceLimit { resource: :core, soft: 0, hard: 0 })
+}
+
+test "a copy that can't have a home isn't started" {
+  var processes = new_processes()
+  io.remove("work/docent-homes")
+  var quiz = processes.start(["quiz"], :visitor)
+  run_to_exit(edit processes, edit quiz)
+  expect Exec.calls == [] and quiz.exit == :failed(:missing)
+}

@@ -3,16 +3,27 @@
 set -eu
 . "$(dirname "$0")/helpers.sh"
 
-# This exhibit does its best to leak: it saves each line in three places, shows what it finds there
-# as it starts, and leaves a daemon behind.
+# The operator's own folders, which no copy may inherit.
+mkdir operator
+for name in TMPDIR XDG_CACHE_HOME XDG_CONFIG_HOME XDG_DATA_HOME XDG_STATE_HOME; do
+  export "$name=$PWD/operator"
+done
+
+# This exhibit does its best to leak: it saves each line in all the usual places, shows what it
+# finds there as it starts, and leaves a daemon behind.
 cat > book.sh <<'END'
 #!/bin/sh
 trap '' TERM HUP
-cat book "$HOME/home" "$TMPDIR/temp" 2> /dev/null
+gallery=$1
+set -- book "$HOME/home" "$TMPDIR/temp" \
+  "${XDG_CACHE_HOME:-$HOME}/cache" "${XDG_CONFIG_HOME:-$HOME}/config" \
+  "${XDG_DATA_HOME:-$HOME}/data" "${XDG_STATE_HOME:-$HOME}/state"
+cat "$@" 2> /dev/null
+echo "largest core dump: $(ulimit -Hc)"
 echo Welcome
 while read -r line; do
-  echo "$line" | tee -a book "$HOME/home" "$TMPDIR/temp" > /dev/null
-  (setsid sleep 120 & echo $! > "$1/daemon")
+  echo "$line" | tee -a "$@" > /dev/null
+  (setsid sleep 120 & echo $! > "$gallery/daemon")
   echo "signed $line on $(stty size)"
 done
 END
@@ -33,7 +44,7 @@ sign() {
   daemon=$(cat daemon)
 }
 
-is_saved() { grep -rqs "$1" work; }
+is_saved() { grep -rqs "$1" work operator; }
 
 # flow TCOOFF|TCOON: stops or restarts the host's output, as a serial terminal may.
 flow() {
@@ -46,6 +57,7 @@ start_host gallery.json
 wait_for shows '##'
 sign Ada
 check not shows '#'
+check shows 'largest core dump: 0'
 check is_saved Ada
 check is_running "$daemon"
 
