@@ -54,6 +54,9 @@ pub type Attention {
   pub readonly words: WordCount = 0,
   pub readonly warned_at: MonotonicTime? = none,
 }
+  claim 0s <= @reading_since - @last_key <= @pace.follow
+  // No warning begins during the allowance.
+  claim if @warned_at is some(warned) { is_time_to_read(@pace, @words, warned - @reading_since) }
 
 // Starts from a key that was pressed `now`.
 pub fn Attention.new(pace: Pace, now: MonotonicTime) -> Attention {
@@ -79,10 +82,42 @@ pub spec fn Attention.has_ignored_warning(self, now: MonotonicTime) -> Bool {
     and is_time_to_read(@pace, @words, warned - @reading_since)
 }
 
+// Whether this page starts the allowance again.
+pub spec fn Attention.is_restarted_by(self, page: Page, now: MonotonicTime) -> Bool {
+  page.has_new_text and now - @last_key <= @pace.follow
+}
+
+// Apart from a key, only this may put off a warning or a reset. It can't do so forever, since new
+// text stops counting and a screen has room for only so many words.
+pub spec fn Attention.has_more_to_read(self, page: Page, now: MonotonicTime) -> Bool {
+  @is_restarted_by(page, now) or page.words > @words
+}
+
+// Whether `later` is what should follow when the screen shows this page and no key is pressed.
+pub spec fn Attention.leads_to(self, later: Attention, page: Page, now: MonotonicTime) -> Bool {
+  has_right_allowance = if @is_restarted_by(page, now) {
+    later.reading_since == now and later.words == page.words
+  } else {
+    later.reading_since == @reading_since and later.words == max(@words, page.words)
+  }
+
+  // A warning begins as soon as it's due, and is never backdated or begun again for no reason.
+  has_right_warning = if @warned_at is some(warned) {
+    later.warned_at == warned or (later.warned_at is none and @has_more_to_read(page, now))
+  } else if is_time_to_read(@pace, later.words, now - later.reading_since) {
+    later.warned_at == now
+  } else {
+    later.warned_at is none
+  }
+
+  later.pace == @pace and later.last_key == @last_key and has_right_allowance and has_right_warning
+}
+
 // The caller shows the warning for as long as this returns `:asking`.
 pub fn Attention.judge(edit self, page: Page, now: MonotonicTime) -> Verdict {
   require @last_key <= @reading_since <= now
   claim @pace == old @pace and @last_key == old @last_key
+  claim (old self).leads_to(self, page, now)
 
   // The warning is timed from the first of an unbroken run of `:asking` verdicts.
   claim @warned_at == if result is :reading { none } else { some((old @warned_at) else now) }
@@ -129,4 +164,26 @@ pub fn Attention.judge(edit self, page: Page, now: MonotonicTime) -> Verdict {
   @warned_at = warned
   time_left = @pace.warning - (now - warned)
   if time_left > 0s { :asking(time_left) } else { :gone }
+}
+
+// No exhibit holds an empty terminal, whatever it showed before and even if its text is always new.
+// Once `follow` and an allowance have passed, the warning is up by the second frame, and runs out.
+pub proof fn empty_terminal_is_reset(
+  start: Attention,
+  first: Attention,
+  second: Attention,
+  page: Page,
+  first_frame: MonotonicTime,
+  second_frame: MonotonicTime,
+  now: MonotonicTime,
+) {
+  require is_time_to_read(
+    start.pace,
+    max(start.words, page.words),
+    first_frame - start.last_key - start.pace.follow,
+  )
+  require start.leads_to(first, page, first_frame), first.leads_to(second, page, second_frame)
+  require (start.warned_at else first_frame) <= first_frame <= second_frame
+  require now - second_frame >= start.pace.warning
+  claim second.has_ignored_warning(now) and not second.has_more_to_read(page, now)
 }

@@ -2,7 +2,7 @@
 // one of its tours, until a visitor presses a key.
 import children { Children }
 import extra/tui
-import ./attention { Pace }
+import ./attention { Attention, Pace, is_time_to_read }
 import ./gallery { Gallery }
 import ./instances { Instance, InstanceId, Processes, ScreenSize }
 import ./player { Outcome }
@@ -31,6 +31,15 @@ pub type Host {
   current: Size = 0,
   stage: Stage,
 }
+  // Every visit is timed by the operator's settings.
+  claim if @stage is :visit(visit) { visit.attention.pace == @pace }
+  claim every pub method { @pace == old @pace }
+
+  // Only a key or the passing of time can end a visit, or change its allowance or its warning.
+  claim every pub method except [press, advance] {
+    @visitor_copy() == (old self).visitor_copy() and @attention() == (old self).attention()
+  }
+
   // A copy that leaves the stage is killed.
   claim every pub method {
     if (old self).staged_copy() is some(id) and @staged_copy() != id {
@@ -50,7 +59,13 @@ spec fn Host.visitor_copy(self) -> InstanceId? {
   if @stage is :visit(visit) { visit.instance.id } else { none }
 }
 
+spec fn Host.attention(self) -> Attention? {
+  if @stage is :visit(visit) { visit.attention } else { none }
+}
+
 pub fn Host.new(gallery: Gallery, take processes: Processes, now: MonotonicTime) -> Host {
+  claim result.pace == gallery.reading
+
   bays = gallery.exhibits.map(exhibit => Bay {
     standby: Standby.new(exhibit, gallery.patience, now),
     repertoire: Repertoire.new(exhibit.tours.size, gallery.retire_after),
@@ -64,7 +79,6 @@ pub fn Host.wait(edit self) { @processes.wait() }
 
 // Output from a copy that has been discarded finds no screen to go to.
 pub fn Host.receive(edit self) {
-  claim @visitor_copy() == (old self).visitor_copy()
   claim Instance.press never called
 
   while @processes.next_report() is some(report) {
@@ -78,7 +92,6 @@ pub fn Host.receive(edit self) {
 }
 
 pub fn Host.resize(edit self, size: ScreenSize) {
-  claim @visitor_copy() == (old self).visitor_copy()
   claim Instance.press never called
 
   @processes.size = size
@@ -130,6 +143,23 @@ pub fn Host.advance(edit self, now: MonotonicTime) {
     @visitor_copy() == visit.instance.id
   }
 
+  // That allowance was enough for what's on their screen.
+  claim if old @stage is :visit(visit) and @stage is not :visit(_) {
+    visit.attention.warned_at is some(warned)
+      and not visit.attention.is_restarted_by(visit.page(), now)
+      and is_time_to_read(@pace, visit.page().words, warned - visit.attention.reading_since)
+  }
+
+  // Once they have ignored it, the visit does end.
+  claim if old @stage is :visit(visit) and visit.attention.has_ignored_warning(now) {
+    @stage is :welcome(_) or visit.attention.has_more_to_read(visit.page(), now)
+  }
+
+  // Until then, the allowance and the warning keep time.
+  claim if old @stage is :visit(visit) and @attention() is some(later) {
+    visit.attention.leads_to(later, visit.page(), now)
+  }
+
   for edit bay in @bays { bay.standby.tend(edit @processes, now) }
 
   match edit @stage {
@@ -172,6 +202,8 @@ fn Bay.record(edit self, tour: Size, outcome: Outcome) {
 
 // The copy that was on stage is never used again.
 fn Host.set_stage(edit self, take next: Stage) {
+  proved require if next is :visit(visit) { visit.attention.pace == @pace }
+
   match take replace(edit @stage, next) {
     :welcome(_) => {}
     :tour(showing) => showing.end(edit @processes)

@@ -271,3 +271,41 @@ test "Enter restarts a program that has ended, without what was typed meanwhile"
     expect Exec.stdin_of(1) == "Bo" and not screen(host).contains("Ada")
   })
 }
+
+table Keys      | bytes: Str {
+  letter        | "q"
+  enter         | "\r"
+  escape        | "\u{1b}"
+  half_a_key    | "\u{1b}[1"
+  half_a_string | "\u{1b}]0;Ada"
+  half_a_paste  | "\u{1b}[200~Ada"
+}
+
+type Action = press(Keys) | resize | pause
+type Actions = List<Action> where it.size <= 6
+
+test "whatever a visitor does last, the terminal is reset for the next" (actions: Actions) {
+  set_time_limit(120s)
+  with_signed_guestbook([:read_to_end], host => {
+    for action in actions {
+      match action {
+        :press(keys) => host.type_text(keys.bytes)
+        :resize => for (columns, rows) in [(1, 1), (80, 24)] {
+          host.resize(columns, rows)
+          pass(100ms)
+        }
+        :pause => pass(12s)
+      }
+    }
+
+    pass(40s)
+    expect screen(host).contains("Press any key to begin")
+    shown_before = host.terminal_output().size
+    waiting_copy = Exec.calls.size - 1
+    host.type_text(" Bo")
+    pass(1s)
+    expect Exec.stdin_of(waiting_copy) == "Bo"
+    expect not screen(host).contains("Ada")
+      and not host.terminal_output()[shown_before..].contains("Ada")
+  })
+}

@@ -1,6 +1,6 @@
 // One visitor's session with an exhibit.
 import extra/tui
-import ./attention { Attention, Pace, Verdict }
+import ./attention { Attention, Pace, Page, Verdict }
 import ./instances { Instance, Processes, Report }
 import ./reading { SeenText }
 
@@ -36,6 +36,12 @@ pub fn Visit.has_program_ended(self) -> Bool { @instance.exit is not none }
 // typed as it crashed would go into the new copy.
 pub fn Visit.is_restart(self, key: tui.Event) -> Bool {
   @has_program_ended() and @verdict is :reading and key is :key(:enter, _)
+}
+
+// What the next `judge` will find on the screen. It's for claims.
+pub fn Visit.page(self) -> Page {
+  var seen = copy @seen
+  seen.measure(@instance.text())
 }
 
 pub fn Visit.judge(edit self, now: MonotonicTime) -> Verdict {
