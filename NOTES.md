@@ -29,6 +29,8 @@
 - A tour types a key about every 150 ms, and its last screen stays for 2 seconds.
 - Any exit during a tour is a crash, except one with code 0 after the tour's last key.
 - A tour that a visitor interrupts has neither failed nor finished.
+- Nor has one whose copy can't be started, as on a full disk. That's logged, and the exhibit's
+  welcome screen stays for 20 seconds before each further try.
 - A waiting copy that dies, or isn't at its welcome screen for `patience_seconds`, is replaced after
   a second. That delay doubles, up to a minute, while it keeps happening.
 - A word is a run of letters and digits, or one wide letter, as in Chinese.

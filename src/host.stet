@@ -19,7 +19,7 @@ const long_welcome = 20s
 const invitation = "Press any key to begin"
 
 // An exhibit's place in the rotation.
-type Bay { standby: Standby, repertoire: Repertoire }
+type Bay { standby: Standby, repertoire: Repertoire, has_start_failed: Bool = false }
 
 type Stage = welcome(since: MonotonicTime) | tour(Showing) | visit(Visit)
 
@@ -172,8 +172,10 @@ pub fn Host.advance(edit self, now: MonotonicTime) {
   }
 }
 
+// Tours that can't be started are tried less often, so that they don't flood the log.
 fn Bay.welcome_time(self) -> Duration {
-  if @standby.is_ready() and not @repertoire.has_tours() { long_welcome } else { short_welcome }
+  has_tour_to_play = @repertoire.has_tours() and not @has_start_failed
+  if @standby.is_ready() and not has_tour_to_play { long_welcome } else { short_welcome }
 }
 
 // A tour isn't tried while its exhibit is out of order, or it would be retired for no fault of its
@@ -187,11 +189,15 @@ fn Host.start_tour(edit self, now: MonotonicTime) {
 }
 
 fn Bay.record(edit self, tour: Size, outcome: Outcome) {
-  @repertoire.record(tour, outcome is :finished)
+  // A copy that can't be started, as on a full disk, says nothing about the tour.
+  @has_start_failed = outcome is :not_started(_)
+  if not @has_start_failed { @repertoire.record(tour, outcome is :finished) }
+
   failure: LogLine = match outcome {
     :finished => return
     :crashed(status) => "crashed: its program {instances.describe_exit(status)}"
     :lost(expected) => "lost its place: it never saw {expected}"
+    :not_started(status) => "was skipped: its program {instances.describe_exit(status)}"
   }
 
   exhibit = @standby.exhibit

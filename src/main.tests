@@ -2,7 +2,7 @@
 import exec { Script, ScriptStep }
 import tasks
 import extra/tui
-import server/scenarios { HostProcess, becomes_true, run_command, start_command }
+import server/scenarios { HostProcess, becomes_true, main_host, run_command, start_command }
 
 with scenarios
 
@@ -136,6 +136,17 @@ test "an exhibit that's out of order doesn't lose its tours" {
     pass(1m)
     Exec.register("brine", pumps())
     expect becomes_true(20s, () => screen(host).contains("Pumping"))
+  })
+}
+
+test "a tour isn't retired because its copies can't be started for a while" {
+  with_gallery([exhibit("brine", [pump_tour])], [("brine", pumps())], host => {
+    main_host().edit_disk(disk => disk.denied = ["work/docent-homes"])
+    pass(1m)
+    expect host.stderr().count("tour pumps of brine was skipped: its program couldn't start") == 3
+    main_host().edit_disk(disk => disk.denied = [])
+    expect not host.stderr().contains("is retired")
+    expect becomes_true(25s, () => screen(host).contains("Pumping"))
   })
 }
 

@@ -11,7 +11,7 @@ const closing_pause = 2s
 
 type Move = wait_for(Text) | press(Keystroke) | pause(Duration)
 
-pub type Outcome = finished | crashed(ExitStatus) | lost(expected: Text)
+pub type Outcome = finished | crashed(ExitStatus) | lost(expected: Text) | not_started(ExitStatus)
 pub type Cue = wait | press(Keystroke) | end(Outcome)
 
 pub type Player {
@@ -44,6 +44,7 @@ pub fn Player.has_seen_welcome(self) -> Bool { @position > 0 }
 // with its last key, but any other exit is a crash.
 pub fn Player.advance(edit self, screen: Str, exit: ExitStatus?, now: MonotonicTime) -> Cue {
   if exit is some(status) {
+    if status is :failed(_) | :not_runnable { return :end(:not_started(status)) }
     has_keys_left = @moves[@position..].any(move => move is :press(_))
     if has_keys_left or status is not :exited(0) { return :end(:crashed(status)) }
   }

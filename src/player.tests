@@ -44,3 +44,10 @@ test "a tour may quit its program, but only with its last key" {
   expect play([:type_text("q"), :wait_for("Bye")], "Hello Bye", :exited(0)).outcome == :finished
   expect play([:type_text("qq")], "Hello", :exited(0)).outcome == :crashed(:exited(0))
 }
+
+test "a program that couldn't be started hasn't crashed" {
+  status: ExitStatus = each(:failed(:full), :not_runnable)
+  start = MonotonicTime.distant_past()
+  var player = Player.new(Tour { name: "tour", steps: [:press(enter)] }, "Hello", 10s, start)
+  expect player.advance("", status, start) == :end(:not_started(status))
+}
