@@ -40,6 +40,20 @@ pub type Host {
     @visitor_copy() == (old self).visitor_copy() and @attention() == (old self).attention()
   }
 
+  // No retired tour is begun, and a tour keeps the place under which its outcome will be counted.
+  claim every pub method {
+    if @stage is :tour(showing) {
+      if old @stage is :tour(earlier) {
+        showing.tour == earlier.tour and @current == old @current
+      } else {
+        @bays.get(@current) is some(bay) and bay.repertoire.is_active(showing.tour)
+      }
+    }
+  }
+
+  // Nothing that a visitor does counts for a tour or against it.
+  claim every pub method except [advance] { @has_same_failures(old self) }
+
   // A copy that leaves the stage is killed.
   claim every pub method {
     if (old self).staged_copy() is some(id) and @staged_copy() != id {
@@ -63,8 +77,15 @@ spec fn Host.attention(self) -> Attention? {
   if @stage is :visit(visit) { visit.attention } else { none }
 }
 
+spec fn Host.has_same_failures(self, earlier: Host) -> Bool {
+  @bays.size == earlier.bays.size and every index, bay in @bays {
+    bay.repertoire.has_same_failures(earlier.bays[index].repertoire)
+  }
+}
+
 pub fn Host.new(gallery: Gallery, take processes: Processes, now: MonotonicTime) -> Host {
-  claim result.pace == gallery.reading
+  claim result.pace == gallery.reading and result.patience == gallery.patience
+  claim every bay in result.bays { bay.repertoire.retire_after == gallery.retire_after }
 
   bays = gallery.exhibits.map(exhibit => Bay {
     standby: Standby.new(exhibit, gallery.patience, now),
@@ -158,6 +179,25 @@ pub fn Host.advance(edit self, now: MonotonicTime) {
   // Until then, the allowance and the warning keep time.
   claim if old @stage is :visit(visit) and @attention() is some(later) {
     visit.attention.leads_to(later, visit.page(), now)
+  }
+
+  // A tour is played until it has an outcome, and then leaves, so that it's counted only once.
+  claim if old @stage is :tour(_) {
+    last Showing.advance returned outcome and (@stage is :tour(_)) == (outcome is none)
+  }
+
+  // A tour's own outcome is counted, and nothing else changes any tour's failures.
+  claim if old @stage is :tour(showing) and last Showing.advance returned some(outcome) {
+    @bays.size == old @bays.size and every index, bay in @bays {
+      earlier = (old @bays)[index].repertoire
+      if index == old @current {
+        bay.repertoire.has_counted(earlier, showing.tour, outcome)
+      } else {
+        bay.repertoire.has_same_failures(earlier)
+      }
+    }
+  } else {
+    @has_same_failures(old self)
   }
 
   for edit bay in @bays { bay.standby.tend(edit @processes, now) }

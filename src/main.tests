@@ -110,6 +110,16 @@ test "a tour plays again and again, each time on a new copy" {
   })
 }
 
+test "each exhibit plays its own tours, and one's failures aren't the other's" {
+  exhibits = [exhibit("brine", [pump_tour]), exhibit("shaft", [lost_tour])]
+  with_gallery(exhibits, [("brine", pumps()), ("shaft", program("shaft"))], host => {
+    pass(1m)
+    log = host.stderr()
+    expect log.contains("tour myth of shaft is retired") and not log.contains("of brine")
+    expect becomes_true(30s, () => screen(host).contains("Pumping"))
+  })
+}
+
 test "a tour that loses its place three times is retired, and the other plays on" {
   with_gallery([exhibit("brine", [lost_tour, pump_tour])], [("brine", pumps())], host => {
     pass(2m)
@@ -161,6 +171,18 @@ test "a key at any point of a tour swaps in the waiting copy, which gets no scri
     pass(10s)
     expect Exec.stdin_of(0) == "Ada"
     for other in 1..Exec.calls.size { expect Exec.stdin_of(other).trim_chars("#") == "" }
+  })
+}
+
+test "a tour that visitors keep interrupting isn't retired" {
+  with_gallery([exhibit("brine", [pump_tour])], [("brine", pumps())], host => {
+    for _ in 0..4 {
+      expect becomes_true(10s, () => screen(host).contains("demonstration: pumps"))
+      host.type_text(" ")
+      pass(37s)
+    }
+
+    expect not host.stderr().contains("tour pumps")
   })
 }
 

@@ -40,9 +40,29 @@ pub fn Player.new(tour: Tour, welcome: Str, patience: Duration, now: MonotonicTi
 
 pub fn Player.has_seen_welcome(self) -> Bool { @position > 0 }
 
+spec fn Player.is_overdue(self, screen: Str, now: MonotonicTime) -> Bool {
+  @moves.get(@position) is some(:wait_for(text))
+    and not screen.contains(text)
+    and now - @move_began >= @patience
+}
+
 // Makes at most one move. `exit` is how the program ended, if it has. A tour may quit its program
 // with its last key, but any other exit is a crash.
 pub fn Player.advance(edit self, screen: Str, exit: ExitStatus?, now: MonotonicTime) -> Cue {
+  // A tour crashes exactly when its program ran and ended, other than cleanly after the last key.
+  claim (result is :end(:crashed(_))) == match exit {
+    none | some(:failed(_)) | some(:not_runnable) => false
+    some(:exited(0)) => any at in old @position..@moves.size { @moves[at] is :press(_) }
+    else => true
+  }
+
+  // It loses its place only when what it expects is overdue, and then it goes no further.
+  claim if result is :end(:lost(_)) { (old self).is_overdue(screen, now) }
+  claim if exit is none and (old self).is_overdue(screen, now) { result is :end(:lost(_)) }
+
+  // It finishes only after its last move.
+  claim if result is :end(:finished) { old @position >= @moves.size }
+
   if exit is some(status) {
     if status is :failed(_) | :not_runnable { return :end(:not_started(status)) }
     has_keys_left = @moves[@position..].any(move => move is :press(_))

@@ -1,11 +1,38 @@
 // Which of an exhibit's tours plays next, and which are retired. A tour is known by its position.
 import ./gallery { FailureLimit }
+import ./player { Outcome }
 
 pub type Repertoire {
   pub readonly retire_after: FailureLimit,
   // For each tour, how many times it has failed since it last finished.
   pub readonly failures: List<Int>,
   next: Size = 0,
+}
+
+pub spec fn Repertoire.is_active(self, tour: Size) -> Bool {
+  @failures.get(tour) is some(count) and count < @retire_after
+}
+
+pub spec fn Repertoire.has_same_failures(self, earlier: Repertoire) -> Bool {
+  @retire_after == earlier.retire_after and @failures == earlier.failures
+}
+
+// Whether this one outcome is all that has been counted since `earlier`.
+pub spec fn Repertoire.has_counted(
+  self,
+  earlier: Repertoire,
+  played: Size,
+  outcome: Outcome,
+) -> Bool {
+  @retire_after == earlier.retire_after
+    and @failures.size == earlier.failures.size
+    and every tour, count in earlier.failures {
+      @failures[tour] == match outcome {
+        :finished if tour == played => 0
+        :crashed(_) | :lost(_) if tour == played => count + 1
+        else => count
+      }
+    }
 }
 
 pub fn Repertoire.new(tour_count: Size, retire_after: FailureLimit) -> Repertoire {

@@ -24,6 +24,18 @@ pub fn Showing.is_loading(self) -> Bool { not @player.has_seen_welcome() }
 
 // Returns the outcome once the tour is over.
 pub fn Showing.advance(edit self, edit processes: Processes, now: MonotonicTime) -> Outcome? {
+  // The outcome is the player's, who is shown this tour's own copy.
+  claim before Player.advance(_, screen, exit, time) {
+    last Instance.text(shown) returned text
+      and shown.id == old @instance.id
+      and screen == text
+      and exit == old @instance.exit
+      and time == now
+  }
+
+  claim last Player.advance returned cue
+    and result == if cue is :end(outcome) { some(outcome) } else { none }
+
   match @player.advance(@instance.text(), @instance.exit, now) {
     :wait => {}
     :press(keystroke) =>
