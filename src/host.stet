@@ -136,6 +136,18 @@ pub fn Host.press(edit self, key: tui.Event, now: MonotonicTime) {
 
   claim before Instance.press(_, _, typist, sent) { typist == :visitor and sent == key }
 
+  // A first key gets a copy that nobody has typed into. If one is at the welcome screen of the
+  // exhibit on show, it's that one, so the visitor waits for no program to start.
+  claim if old @stage is not :visit(_) {
+    @stage is :visit(visit) and visit.instance.is_untouched and visit.instance.exit is none
+  }
+
+  claim if old @stage is not :visit(_)
+      and (old @bays).get(old @current) is some(bay)
+      and bay.standby.welcoming_copy() is some(id) {
+    @visitor_copy() == id and Processes.start never called
+  }
+
   // The only key that ends a visit is Enter, on the last screen of a program that has ended.
   claim if old @stage is :visit(visit) and @visitor_copy() != visit.instance.id {
     visit.instance.exit is not none and visit.verdict is :reading and key is :key(:enter, _)

@@ -197,6 +197,17 @@ test "a visitor gets the exhibit that's on show, or the next if that's out of or
   })
 }
 
+test "a visit that begins while no exhibit works is still reset" {
+  with_gallery([exhibit("brine")], [], host => {
+    host.type_text(" ")
+    pass(1s)
+    expect screen(host).contains("Press Enter to start again")
+    Exec.register("brine", program("brine"))
+    pass(35s)
+    expect screen(host).contains("Press any key to begin")
+  })
+}
+
 test "all of a first key is dropped, and control keys don't stop the host" {
   with_gallery([exhibit("brine")], [("brine", program("brine"))], host => {
     for piece in ["\u{1b}[1", "5~", "\u{3}\u{1a}"] {

@@ -1,6 +1,7 @@
 // Keeps a fresh copy of an exhibit waiting at its welcome screen.
+import children { Children }
 import ./gallery { Exhibit }
-import ./instances { Instance, Processes, Report }
+import ./instances { Instance, InstanceId, Processes, Report }
 
 // The wait before a restart doubles, so that a broken exhibit doesn't flood the log.
 const first_retry_delay = 1s
@@ -16,6 +17,23 @@ pub type Standby {
   retry_delay: Duration = first_retry_delay,
 }
   claim if @instance is some(waiting) { waiting.id.typist == :visitor and waiting.is_untouched }
+  // A copy that's given up on is killed.
+  claim every pub method except [hand_over] {
+    if (old self).waiting_copy() is some(id) and @waiting_copy() != id {
+      Children<InstanceId>.stop(key: id) called
+    }
+  }
+
+pub spec fn Standby.waiting_copy(self) -> InstanceId? { @instance?.id }
+
+// The waiting copy, if it's running and at its welcome screen.
+pub spec fn Standby.welcoming_copy(self) -> InstanceId? {
+  if @is_ready() and @shows_welcome() and @instance is some(waiting) and waiting.exit is none {
+    waiting.id
+  } else {
+    none
+  }
+}
 
 pub fn Standby.new(exhibit: Exhibit, patience: Duration, now: MonotonicTime) -> Standby {
   Standby { exhibit, patience, start_time: now }
@@ -51,7 +69,10 @@ pub fn Standby.tend(edit self, edit processes: Processes, now: MonotonicTime) {
 // Returns the waiting copy, even if it's still loading. If that has died or moved on from its
 // welcome screen, a new one is started. The next `tend` starts its replacement.
 pub fn Standby.hand_over(edit self, edit processes: Processes) -> Instance {
-  claim result.id.typist == :visitor and result.is_untouched
+  claim result.id.typist == :visitor and result.is_untouched and result.exit is none
+  claim if (old self).waiting_copy() is some(id) and result.id != id {
+    Children<InstanceId>.stop(key: id) called
+  }
 
   has_died = @instance is some(waiting) and waiting.exit is not none
   if has_died or (@is_ready() and not @shows_welcome()) { @discard(edit processes) }

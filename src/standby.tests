@@ -61,3 +61,14 @@ test "a copy that has left its welcome screen by itself isn't handed over" {
   bench.run_for(6s)
   expect bench.standby.hand_over(edit bench.processes).id.serial == 2
 }
+
+test "a copy that has only just died isn't handed over" {
+  var bench = Bench.new(Script { steps: [:stdout("Hello"), :sleep(5s)], code: 1 })
+  bench.run_for(1s)
+  while bench.standby.ready_instance() is some(waiting) and waiting.exit is none {
+    bench.run_for(1us)
+  }
+
+  expect bench.standby.is_ready()
+  expect bench.standby.hand_over(edit bench.processes).id.serial == 2
+}
