@@ -13,6 +13,9 @@ import ./view
 
 const frame_interval = 40ms
 
+// The loop turns at least once a frame, so a turn that takes longer than this has been held up.
+const longest_turn = 100ms
+
 // Runs until the task is canceled or the terminal fails.
 pub fn run(screen: Screen, gallery: Gallery, gallery_folder: Str, work_folder: Path) {
   processes = Processes.new(Homes.open(work_folder), gallery_folder, exhibit_size(screen))
@@ -31,8 +34,10 @@ fn serve(edit host: Host, screen: Screen) {
   var next_frame = Clock.monotonic()
 
   // The host's clock stops while it waits for the terminal, so that a stalled line uses up neither
-  // a reading allowance nor a warning that nobody can see yet.
-  var time_writing = 0s
+  // a reading allowance nor a warning that nobody can see yet. Any other stall, such as a disk's,
+  // counts only as the longest turn.
+  var now = Clock.monotonic()
+  var counted_until = now
   loop {
     (_, was_resized, _, input) = tasks.race(
       () => host.wait(),
@@ -42,7 +47,10 @@ fn serve(edit host: Host, screen: Screen) {
     )
     if tasks.is_canceled() { return }
 
-    now = Clock.monotonic() - time_writing
+    woke_at = Clock.monotonic()
+    now += min(woke_at - counted_until, longest_turn)
+    counted_until = woke_at
+
     host.receive()
     if was_resized {
       host.resize(exhibit_size(screen))
@@ -53,7 +61,7 @@ fn serve(edit host: Host, screen: Screen) {
     if Clock.monotonic() >= next_frame or not keys.is_empty() {
       // A key that has only begun to arrive may be the answer to a warning.
       if not keyboard.is_mid_key() { host.advance(now) }
-      time_writing += timed_write(display.draw(host.picture().frame(screen.size())))
+      counted_until += timed_write(display.draw(host.picture().frame(screen.size())))
       next_frame = Clock.monotonic() + frame_interval
     }
   }

@@ -276,6 +276,48 @@ test "a key that's still arriving as the warning ends answers it" {
   })
 }
 
+// Begins a visit with an allowance of 21.8 seconds. Another exhibit's waiting copy dies
+// `stall_after` the host's start, and removing its home holds the host up until `free_disk`.
+fn with_stalling_disk(stall_after: Duration, scene: fn(HostProcess)) {
+  dying = Script { steps: [:stdout("Welcome"), :sleep(stall_after)] }
+  programs = [("brine", program("brine")), ("shaft", dying)]
+  with_gallery([exhibit("brine"), exhibit("shaft")], programs, host => {
+    host.type_text(" ")
+    pass(1s)
+    main_host().edit_disk(disk => { _ = disk.stall("work/docent-homes") })
+    scene(host)
+  })
+}
+
+// The fake takes up to a second to resume a call, so this waits for the host to carry on.
+fn free_disk(host: HostProcess) {
+  main_host().edit_disk(disk => { _ = disk.stall(none) })
+  expect becomes_true(2s, () => host.stderr().contains("the waiting copy of shaft"))
+}
+
+test "a disk that stalls just as a warning is due doesn't use it up" {
+  with_stalling_disk(22.7s + each(0..10) * 20ms, host => {
+    pass(1m)
+    free_disk(host)
+    pass(14s)
+    expect screen(host).contains(warning)
+    pass(2s)
+    expect screen(host).contains("Press any key to begin")
+  })
+}
+
+test "a key answers the warning while the disk is stalled" {
+  with_stalling_disk(25s, host => {
+    pass(30s)
+    expect screen(host).contains("13 seconds")
+    host.type_text(each(" ", "\u{1b}"))
+    pass(30s)
+    free_disk(host)
+    pass(1s)
+    expect screen(host).words().list() == ["Welcome", "to", "brine", "brine"]
+  })
+}
+
 test "a long page that comes by itself gets its own allowance" {
   with_signed_guestbook([:sleep(30s), :stdout(" salt".repeat(10)), :read_to_end], host => {
     pass(29s)
