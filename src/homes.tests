@@ -23,3 +23,8 @@ test "a second host can't clear the first one's homes" {
   expect Homes.open("work") fails io.Error { reason: :busy, .. }
   expect io.exists(home.path)
 }
+
+test "no other user may look in a home" {
+  homes = Homes.open("work")
+  expect file_details.metadata(homes.create(1).path, false)?.mode == 0o700
+}

@@ -23,7 +23,10 @@ fn exhibit(name: Str, tours: [Str] = []) -> Text {
 
 // Starts the host on a terminal, and lets it run for a second.
 fn with_gallery(exhibits: [Text], programs: [(Str, Script)], scene: fn(HostProcess)) {
-  file = "\{\"exhibits\": [{exhibits.join(",")}]}"
+  with_gallery_file("\{\"exhibits\": [{exhibits.join(",")}]}", programs, scene)
+}
+
+fn with_gallery_file(file: Str, programs: [(Str, Script)], scene: fn(HostProcess)) {
   scenarios.run(main, autostart: false, files: [("gallery.json", file.bytes)], () => {
     Exec.only_scripts = true
     for (name, script) in programs { Exec.register(name, script) }
@@ -146,6 +149,37 @@ test "an exhibit that's out of order doesn't lose its tours" {
     pass(1m)
     Exec.register("brine", pumps())
     expect becomes_true(20s, () => screen(host).contains("Pumping"))
+  })
+}
+
+test "a slow exhibit and its tour get the patience that the operator set" {
+  file = "\{\"patience_seconds\": 20, \"exhibits\": [{exhibit("brine", [pump_tour])}]}"
+  slow = Script {
+    steps: [
+      :sleep(19s),
+      :stdout("Welcome"),
+      :read_until("###"),
+      :sleep(19s),
+      :stdout("Pumping"),
+      :read_to_end,
+    ],
+  }
+
+  with_gallery_file(file, [("brine", slow)], host => {
+    pass(55s)
+    expect becomes_true(10s, () => screen(host).contains("Pumping"))
+    expect not host.stderr().contains("of brine")
+  })
+}
+
+test "a resize reaches the copy on stage too" {
+  keys = each("", " ")
+  with_gallery([exhibit("brine", [pump_tour])], [("brine", pumps())], host => {
+    host.type_text(keys)
+    pass(2.5s)
+    host.resize(100, 30)
+    pass(100ms)
+    expect Exec.calls.size == 2 and Exec.resize(rows: 29, columns: 100).calls.size == 2
   })
 }
 
@@ -324,6 +358,25 @@ test "a long page that comes by itself gets its own allowance" {
     expect screen(host).contains(warning)
     pass(29.9s)
     expect screen(host).contains("salt")
+    pass(300ms)
+    expect screen(host).contains(warning)
+  })
+}
+
+test "slides that a visitor plays again get their allowances again" {
+  slides: List<ScriptStep> = [
+    :stdout("\u{1b}[5Hhalite"),
+    :sleep(10s),
+    :stdout("\u{1b}[5Hgypsum"),
+    :sleep(1s),
+    :stdout("\u{1b}[5H\u{1b}[K"),
+    :read_until("r"),
+  ]
+  with_signed_guestbook(slides + slides, host => {
+    pass(12s)
+    host.type_text("r")
+    pass(33.5s)
+    expect screen(host).contains("Hello Ada")
     pass(300ms)
     expect screen(host).contains(warning)
   })
