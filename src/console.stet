@@ -7,14 +7,12 @@ import extra/tui
 import ./gallery { Gallery }
 import ./homes { Homes }
 import ./host { Host }
+import ./host_clock { HostClock }
 import ./instances { Processes, ScreenSize }
 import ./keyboard { Keyboard }
 import ./view
 
 const frame_interval = 40ms
-
-// The loop turns at least once a frame, so a turn that takes longer than this has been held up.
-const longest_turn = 100ms
 
 // Runs until the task is canceled or the terminal fails.
 pub fn run(screen: Screen, gallery: Gallery, gallery_folder: Str, work_folder: Path) {
@@ -30,14 +28,10 @@ pub fn run(screen: Screen, gallery: Gallery, gallery_folder: Str, work_folder: P
 
 fn serve(edit host: Host, screen: Screen) {
   var display = tui.Display.new(tui.Modes { paste: false, palette: terminal.palette(:output) })
-  var keyboard = Keyboard.new(Clock.monotonic())
+  var clock = HostClock.new()
+  var keyboard = Keyboard.new(clock.now)
   var next_frame = Clock.monotonic()
 
-  // The host's clock stops while it waits for the terminal, so that a stalled line uses up neither
-  // a reading allowance nor a warning that nobody can see yet. Any other stall, such as a disk's,
-  // counts only as the longest turn.
-  var now = Clock.monotonic()
-  var counted_until = now
   loop {
     (_, was_resized, _, input) = tasks.race(
       () => host.wait(),
@@ -47,21 +41,19 @@ fn serve(edit host: Host, screen: Screen) {
     )
     if tasks.is_canceled() { return }
 
-    woke_at = Clock.monotonic()
-    now += min(woke_at - counted_until, longest_turn)
-    counted_until = woke_at
-
+    clock.tick()
     host.receive()
     if was_resized {
       host.resize(exhibit_size(screen))
       display.invalidate()
     }
 
-    keys = pass_keys(edit keyboard, edit host, typed_bytes(input), now)
+    keys = pass_keys(edit keyboard, edit host, typed_bytes(input), clock.now)
     if Clock.monotonic() >= next_frame or not keys.is_empty() {
       // A key that has only begun to arrive may be the answer to a warning.
-      if not keyboard.is_mid_key() { host.advance(now) }
-      counted_until += timed_write(display.draw(host.picture().frame(screen.size())))
+      if not keyboard.is_mid_key() { host.advance(clock.now) }
+      drawing = display.draw(host.picture().frame(screen.size()))
+      if not drawing.is_empty() { clock.stop_during(() => io.write_stdout(drawing)) }
       next_frame = Clock.monotonic() + frame_interval
     }
   }
@@ -83,12 +75,6 @@ fn pass_keys(
   keys = keyboard.read(bytes, now)
   for key in keys { host.press(key, now) }
   keys
-}
-
-fn timed_write(drawing: Str) -> Duration {
-  began = Clock.monotonic()
-  if not drawing.is_empty() { io.write_stdout(drawing) }
-  Clock.monotonic() - began
 }
 
 fn typed_bytes(take input: Stdin.read) -> List<u8> {

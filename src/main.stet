@@ -10,6 +10,7 @@ import terminal
 import ./console
 import ./gallery { Gallery }
 import ./host { Host }
+import ./host_clock { HostClock }
 import ./instances { Instance, Processes }
 import ./keyboard { Keyboard }
 
@@ -22,6 +23,9 @@ claim never uses Keyboard.read except [console.pass_keys]
 
 // Until the host shuts down, a copy is stopped only by giving it up.
 claim never uses Children.stop except [Processes.kill, Processes.shut_down]
+
+// The host's clock is stopped whenever it waits for the terminal.
+claim before io.write_stdout(_) inside HostClock.stop_during { true }
 
 // How long the host has, after a signal, to kill its copies and remove their homes.
 const shutdown_grace = 15s
