@@ -54,14 +54,39 @@ somewhere else can still show it to the next one.
 
 ## What's proved
 
-- A tour's keys are sent only to a copy that was started for a tour, and a visitor is never given
-  such a copy. A visit always begins with a copy that has been sent no key.
-- A visitor loses their copy only after the whole warning time, which began after the reading
-  allowance, or by their own key once its program has ended. Any key ends the warning and restarts
-  the allowance. Counting the words, noticing new text and drawing the warning are only tested.
-- A retired tour is never picked, and only a tour's own failure can retire it. Telling whether a
-  tour failed is only tested.
+The numbers are those of the rules in NOTES.md.
 
-The rest is only tested, including that the swap is immediate, that an empty terminal goes back to
-its tours, and that a visitor's screen, files and processes are gone afterward. The scripts in test/
-try the built program on a real terminal, for which they need tmux, bash and Python.
+1. **Scripted keys.** A tour's keys are sent only to a copy that was started for a tour, and a
+   visitor is never given such a copy. A visitor's copy gets only keys that the keyboard's reader
+   returned. Turning the terminal's bytes into keys is only tested.
+2. **Resets.** While the host runs, a visitor loses their copy only after the whole warning time,
+   which began after the allowance for their screen, or by pressing Enter once its program has
+   ended. The host chooses to show the warning for all of that time. Every key that's read ends the
+   warning and restarts the allowance. Counting the words, noticing new text and what the warning
+   says are only tested.
+3. **Privacy.** A copy's screen takes no other copy's output. A visitor is shown their own copy's
+   screen, and no copy's during the warning. With nobody there, the only screens are a tour's and
+   that of a copy which has been sent no key. The host asks for a copy to be killed as it leaves
+   the stage, and for its home to be removed once it's reported to have ended. That its processes
+   and files really go is only tested. So is that it can't dump core, and doesn't inherit `HOME`,
+   `TMPDIR` or the four `XDG_*_HOME` folders.
+4. **The first key.** It always begins a visit, with a copy that has been sent no key. If the
+   exhibit on show has one ready at its welcome screen, it's that one, and the key starts no
+   program. Keeping one ready, and how soon it's drawn, are only tested.
+5. **Going back to the tours.** The first frame after an ignored warning ends the visit, unless the
+   screen has more to read. Once `follow_seconds` and the allowance for the fullest screen have
+   passed since the last key, even new text doesn't put off the warning or the reset. That frames
+   keep coming, and that tours follow the welcome screen, are only tested.
+6. **Retirement.** A retired tour is never begun. A tour's count of failures rises by one when it
+   crashes or loses its place, and is cleared when it finishes. Nothing else changes it, including
+   a visitor, another tour or a copy that couldn't be started. A tour crashes only if its program
+   ran and ended, other than cleanly after the last key, and loses its place only if the text that
+   it waits for is overdue. Turning a tour's steps into keys and waits is only tested.
+
+The proofs are about the host's decisions, given the times and the output that it's handed. The
+event loop, the clock and drawing the chosen picture are tested, as is cleaning up after a signal.
+It isn't proved that the host never panics. That time doesn't run backward in a visit is checked at
+run time.
+
+The scripts in test/ try the built program on a real terminal, for which they need tmux, bash and
+Python.
