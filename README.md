@@ -65,18 +65,18 @@ The numbers are those of the rules in NOTES.md.
    warning and restarts the allowance. Counting the words, noticing new text and what the warning
    says are only tested.
 3. **Privacy.** A copy's screen takes no other copy's output. A visitor is shown their own copy's
-   screen, and no copy's during the warning. With nobody there, the only screens are a tour's and
-   that of a copy which has been sent no key. The host asks for a copy to be killed as it leaves
-   the stage, and for its home to be removed once it's reported to have ended. That its processes
-   and files really go is only tested. So is that it can't dump core, and doesn't inherit `HOME`,
-   `TMPDIR` or the four `XDG_*_HOME` folders.
+   screen, and no copy's during the warning. With nobody there, the picture reads only a tour's
+   screen, or that of a copy which has been sent no key. The host asks for a copy to be killed as it
+   leaves the stage, and for its home to be removed once it's reported to have ended. That its
+   processes, files and last picture really go is only tested. So is that it can't dump core, and
+   doesn't inherit `HOME`, `TMPDIR` or the four `XDG_*_HOME` folders.
 4. **The first key.** It always begins a visit, with a copy that has been sent no key. If the
    exhibit on show has one ready at its welcome screen, it's that one, and the key starts no
    program. Keeping one ready, and how soon it's drawn, are only tested.
-5. **Going back to the tours.** The first frame after an ignored warning ends the visit, unless the
-   screen has more to read. Once `follow_seconds` and the allowance for the fullest screen have
-   passed since the last key, even new text doesn't put off the warning or the reset. That frames
-   keep coming, and that tours follow the welcome screen, are only tested.
+5. **Going back to the tours.** The warning begins at the first frame after the allowance, and the
+   visit ends at the first frame after the warning. Apart from a key, only two things put that off:
+   new text within `follow_seconds` of the last key, and a screen with more words than the allowance
+   was for. That frames keep coming, and that tours follow the welcome screen, are only tested.
 6. **Retirement.** A retired tour is never begun. A tour's count of failures rises by one when it
    crashes or loses its place, and is cleared when it finishes. Nothing else changes it, including
    a visitor, another tour or a copy that couldn't be started. A tour crashes only if its program

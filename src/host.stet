@@ -40,6 +40,9 @@ pub type Host {
     @visitor_copy() == (old self).visitor_copy() and @attention() == (old self).attention()
   }
 
+  // Nothing else types into a copy.
+  claim every pub method except [press, advance] { Instance.press never called }
+
   // No retired tour is begun, and a tour keeps the place under which its outcome will be counted.
   claim every pub method {
     if @stage is :tour(showing) {
@@ -100,8 +103,6 @@ pub fn Host.wait(edit self) { @processes.wait() }
 
 // Output from a copy that has been discarded finds no screen to go to.
 pub fn Host.receive(edit self) {
-  claim Instance.press never called
-
   while @processes.next_report() is some(report) {
     for edit bay in @bays { bay.standby.receive(edit @processes, report) }
     match edit @stage {
@@ -113,8 +114,6 @@ pub fn Host.receive(edit self) {
 }
 
 pub fn Host.resize(edit self, size: ScreenSize) {
-  claim Instance.press never called
-
   @processes.size = size
   for edit bay in @bays { bay.standby.fit(@processes) }
   match edit @stage {
