@@ -5,9 +5,10 @@ set -eu
 
 # The operator's own folders, which no copy may inherit.
 mkdir operator
-for name in TMPDIR XDG_CACHE_HOME XDG_CONFIG_HOME XDG_DATA_HOME XDG_STATE_HOME; do
+for name in TMPDIR XDG_CACHE_HOME XDG_CONFIG_HOME XDG_DATA_HOME XDG_STATE_HOME XDG_RUNTIME_DIR; do
   export "$name=$PWD/operator"
 done
+export HISTFILE="$PWD/operator/history"
 
 # This exhibit does its best to leak: it saves each line in all the usual places, shows what it
 # finds there as it starts, and leaves a daemon behind.
@@ -17,7 +18,8 @@ trap '' TERM HUP
 gallery=$1
 set -- book "$HOME/home" "$TMPDIR/temp" \
   "${XDG_CACHE_HOME:-$HOME}/cache" "${XDG_CONFIG_HOME:-$HOME}/config" \
-  "${XDG_DATA_HOME:-$HOME}/data" "${XDG_STATE_HOME:-$HOME}/state"
+  "${XDG_DATA_HOME:-$HOME}/data" "${XDG_STATE_HOME:-$HOME}/state" \
+  "${XDG_RUNTIME_DIR:-$HOME}/runtime" "${HISTFILE:-$HOME/history}"
 cat "$@" 2> /dev/null
 echo "largest core dump: $(ulimit -Hc)"
 echo Welcome
