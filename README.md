@@ -52,6 +52,10 @@ as its working folder, `HOME` and `TMPDIR`. That folder is removed with the copy
 that the copy started is killed. This isn't a sandbox: an exhibit that saves what visitors type
 somewhere else can still show it to the next one.
 
+Of Docent's own variables, a copy gets only `PATH`, the language settings and `TZ`. To give it
+another, as for sound, write `"command": ["env", "NAME=value", "./exhibit"]`. All its copies then
+share whatever that names.
+
 ## What's proved
 
 The numbers are those of the rules in NOTES.md.
@@ -69,7 +73,7 @@ The numbers are those of the rules in NOTES.md.
    screen, or that of a copy which has been sent no key. The host asks for a copy to be killed as it
    leaves the stage, and for its home to be removed once it's reported to have ended. That its
    processes, files and last picture really go is only tested. So is that it can't dump core, and
-   doesn't inherit `HOME`, `TMPDIR` or the four `XDG_*_HOME` folders.
+   which variables it gets.
 4. **The first key.** It always begins a visit, with a copy that has been sent no key. If the
    exhibit on show has one ready at its welcome screen, it's that one, and the key starts no
    program. Keeping one ready, and how soon it's drawn, are only tested.

@@ -8,6 +8,11 @@ import ./homes { Home, Homes }
 // Past this, input for a program that has stopped reading is dropped, as a terminal would drop it.
 const max_queued_bytes = 1 << 20
 
+const locale_variables: List<Literal> = [
+  "LANG", "LANGUAGE", "LC_ALL", "LC_COLLATE", "LC_CTYPE", "LC_MESSAGES", "LC_MONETARY",
+  "LC_NUMERIC", "LC_TIME", "TZ",
+]
+
 pub type Typist = script | visitor
 
 // Who may type into a copy is settled as it starts. It's part of the address to which keys are
@@ -89,18 +94,24 @@ fn start_options(home: Home, size: ScreenSize) -> exec.Start {
     // A core dump would keep what a visitor typed.
     limits: [exec.ResourceLimit { resource: :core, soft: 0, hard: 0 }],
     folder: home.path.any_links(),
-    settings: [
-      exec.EnvVar { name: "TERM", value: "xterm-256color" },
-      exec.any_env("HOME", home.absolute_path),
-      exec.any_env("TMPDIR", home.absolute_path),
-      exec.unset("XDG_CACHE_HOME"),
-      exec.unset("XDG_CONFIG_HOME"),
-      exec.unset("XDG_DATA_HOME"),
-      exec.unset("XDG_STATE_HOME"),
-      exec.unset("COLUMNS"),
-      exec.unset("LINES"),
-    ],
+    settings: variables(home),
   }
+}
+
+// Any other variable of the operator's might name a place to save in, which copies would share.
+fn variables(home: Home) -> List<exec.EnvVar> {
+  var all: List<exec.EnvVar> = [
+    exec.unset("*"),  // This leaves PATH.
+    exec.EnvVar { name: "TERM", value: "xterm-256color" },
+    exec.any_env("HOME", home.absolute_path),
+    exec.any_env("TMPDIR", home.absolute_path),
+  ]
+
+  for name in locale_variables {
+    if Env.get(name) is some(value) { all.push(exec.EnvVar { name: "{name}", value }) }
+  }
+
+  all
 }
 
 // Waits until there's a report. Canceling it loses nothing.

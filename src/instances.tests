@@ -1,9 +1,10 @@
 import clock { FakeRandom }
 import exec { FakeExec, FakeStreams, Script, Scripts }
 import io
-import system { FakeDisk }
+import system { FakeDisk, FakeEnv }
 
 with Fs, Disk, FileInfo, FileControl = FakeDisk.new(),
+  Env = FakeEnv.new(),
   Random = FakeRandom.new(),
   Exec, Scripts = FakeExec.new(),
   Net = FakeStreams.new()
@@ -68,11 +69,7 @@ test "a copy inherits no folder to save in, and can't dump core" {
       and setting.value == home
   }
 
-  for name in ["XDG_CACHE_HOME", "XDG_CONFIG_HOME", "XDG_DATA_HOME", "XDG_STATE_HOME"] {
-    expect start.settings.last_where(entry => entry.name == name) is some(setting)
-      and setting.unsets_
-  }
-
+  expect start.settings.any(entry => entry.name == "*" and entry.unsets_)
   expect start.limits.has(exec.ResourceLimit { resource: :core, soft: 0, hard: 0 })
 }
 

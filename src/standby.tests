@@ -1,11 +1,12 @@
 import clock { FakeRandom }
 import exec { FakeExec, FakeStreams, Script, Scripts }
-import system { FakeDisk, FakeLog }
+import system { FakeDisk, FakeEnv, FakeLog }
 import tasks
 import ./homes { Homes }
 import ./instances { ScreenSize }
 
 with Fs, Disk, FileInfo, FileControl = FakeDisk.new(),
+  Env = FakeEnv.new(),
   Random = FakeRandom.new(),
   Exec, Scripts = FakeExec.new(),
   Net = FakeStreams.new(),

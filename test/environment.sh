@@ -28,7 +28,6 @@ LANG=C.UTF-8
 LANGUAGE=pl
 LC_TIME=C
 PATH=$PATH
-PWD=its home
 SOUND=on
 TERM=xterm-256color
 TMPDIR=its home
