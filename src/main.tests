@@ -194,6 +194,18 @@ test "a tour isn't retired because its copies can't be started for a while" {
   })
 }
 
+test "a tour isn't retired because its program fails before the welcome screen for a while" {
+  broken = each(Script { code: 1 }, Script { steps: [:stdout("Connecting"), :read_to_end] })
+  with_gallery([exhibit("brine", [pump_tour])], [("brine", pumps())], host => {
+    Exec.register("brine", broken)
+    pass(80s)
+    Exec.register("brine", pumps())
+    expect not host.stderr().contains("is retired")
+    expect host.stderr().count("tour pumps of brine was skipped") >= 3
+    expect becomes_true(35s, () => screen(host).contains("Pumping"))
+  })
+}
+
 // In these tests only tours type #, and the first copy to start is the one that waits.
 test "a key at any point of a tour swaps in the waiting copy, which gets no scripted key" {
   delay = each(0ms, 2000ms, 2040ms, 2240ms, 2300ms, 2400ms, 2560ms, 4000ms, 4640ms)
