@@ -211,6 +211,9 @@ pub fn Host.advance(edit self, now: MonotonicTime) {
     @has_same_failures(old self)
   }
 
+  // Until its copy has shown the welcome screen, a tour has done nothing to be blamed for.
+  claim if old @stage is :tour(showing) and showing.is_loading() { @has_same_failures(old self) }
+
   for edit bay in @bays { bay.standby.tend(edit @processes, now) }
 
   match edit @stage {

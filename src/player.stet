@@ -20,6 +20,7 @@ pub type Player {
   position: Size = 0,
   move_began: MonotonicTime,
 }
+  claim @moves.get(0) is some(:wait_for(_))
 
 pub fn Player.new(tour: Tour, welcome: Str, patience: Duration, now: MonotonicTime) -> Player {
   var moves: List<Move> = [:wait_for(welcome)]
@@ -59,6 +60,16 @@ pub fn Player.advance(edit self, screen: Str, exit: ExitStatus?, now: MonotonicT
   // It loses its place only when what it expects is overdue, and then it goes no further.
   claim if result is :end(:lost(_)) { (old self).is_overdue(screen, now) }
   claim if exit is none and (old self).is_overdue(screen, now) { result is :end(:lost(_)) }
+
+  // Nothing that happens before the welcome screen counts for the tour or against it.
+  claim if not (old self).has_seen_welcome() {
+    result is not :end(:finished | :crashed(_) | :lost(_))
+  }
+
+  // While its program runs, it gets past a wait exactly when the text is there.
+  claim if exit is none and @moves.get(old @position) is some(:wait_for(text)) {
+    (@position > old @position) == screen.contains(text)
+  }
 
   // It finishes only after its last move.
   claim if result is :end(:finished) { old @position >= @moves.size }

@@ -36,6 +36,8 @@ pub fn Showing.advance(edit self, edit processes: Processes, now: MonotonicTime)
   claim last Player.advance returned cue
     and result == if cue is :end(outcome) { some(outcome) } else { none }
 
+  claim if (old self).is_loading() { result is not some(:finished | :crashed(_) | :lost(_)) }
+
   match @player.advance(@instance.text(), @instance.exit, now) {
     :wait => {}
     :press(keystroke) =>
