@@ -27,10 +27,10 @@
 - Exhibits take turns, with 3 seconds of welcome screen and then one tour. One that has no tours
   left shows its welcome screen for 20 seconds. One that isn't ready is skipped.
 - A tour types a key about every 150 ms, and its last screen stays for 2 seconds.
-- Any exit during a tour is a crash, except one with code 0 after the tour's last key.
+- Any exit after a tour's welcome screen is a crash, except one with code 0 after its last key.
 - A tour that a visitor interrupts has neither failed nor finished.
-- Nor has one whose copy can't be started, as on a full disk. That's logged, and the exhibit's
-  welcome screen stays for 20 seconds before each further try.
+- Nor has one whose copy never gets to the welcome screen, because it can't be started, exits or
+  hangs. That's logged, and the exhibit's welcome screen stays for 20 seconds before each new try.
 - A waiting copy that dies, or isn't at its welcome screen for `patience_seconds`, is replaced after
   a second. That delay doubles, up to a minute, while it keeps happening.
 - A word is a run of letters and digits, or one wide letter, as in Chinese.

@@ -83,9 +83,9 @@ The numbers are those of the rules in NOTES.md.
    was for. That frames keep coming, and that tours follow the welcome screen, are only tested.
 6. **Retirement.** A retired tour is never begun. A tour's count of failures rises by one when it
    crashes or loses its place, and is cleared when it finishes. Nothing else changes it, including
-   a visitor, another tour or a copy that couldn't be started. A tour crashes only if its program
-   ran and ended, other than cleanly after the last key, and loses its place only if the text that
-   it waits for is overdue. Turning a tour's steps into keys and waits is only tested.
+   a visitor, another tour or a copy that never got to its welcome screen. A tour crashes only if
+   its program ended, other than cleanly after the last key, and loses its place only if the text
+   that it waits for is overdue. Turning a tour's steps into keys and waits is only tested.
 
 The proofs are about the host's decisions, given the times and the output that it's handed. The
 event loop, the clock and drawing the chosen picture are tested, as is cleaning up after a signal.

@@ -243,8 +243,7 @@ fn Host.start_tour(edit self, now: MonotonicTime) {
 }
 
 fn Bay.record(edit self, tour: Size, outcome: Outcome) {
-  // A copy that can't be started, as on a full disk, says nothing about the tour.
-  @has_start_failed = outcome is :not_started(_)
+  @has_start_failed = outcome is :not_started(_) | :no_welcome
   if not @has_start_failed { @repertoire.record(tour, outcome is :finished) }
 
   failure: LogLine = match outcome {
@@ -252,6 +251,7 @@ fn Bay.record(edit self, tour: Size, outcome: Outcome) {
     :crashed(status) => "crashed: its program {instances.describe_exit(status)}"
     :lost(expected) => "lost its place: it never saw {expected}"
     :not_started(status) => "was skipped: its program {instances.describe_exit(status)}"
+    :no_welcome => "was skipped: its program never showed its welcome screen"
   }
 
   exhibit = @standby.exhibit

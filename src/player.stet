@@ -11,7 +11,14 @@ const closing_pause = 2s
 
 type Move = wait_for(Text) | press(Keystroke) | pause(Duration)
 
-pub type Outcome = finished | crashed(ExitStatus) | lost(expected: Text) | not_started(ExitStatus)
+// The last two mean that the exhibit is out of order, and say nothing about the tour.
+pub type Outcome =
+  | finished
+  | crashed(ExitStatus)
+  | lost(expected: Text)
+  | not_started(ExitStatus)
+  | no_welcome
+
 pub type Cue = wait | press(Keystroke) | end(Outcome)
 
 pub type Player {
@@ -48,10 +55,12 @@ spec fn Player.is_overdue(self, screen: Str, now: MonotonicTime) -> Bool {
 }
 
 // Makes at most one move. `exit` is how the program ended, if it has. A tour may quit its program
-// with its last key, but any other exit is a crash.
+// with its last key, but any other exit after the welcome screen is a crash.
 pub fn Player.advance(edit self, screen: Str, exit: ExitStatus?, now: MonotonicTime) -> Cue {
-  // A tour crashes exactly when its program ran and ended, other than cleanly after the last key.
+  // A tour crashes exactly when its program got to the welcome screen and then ended, other than
+  // cleanly after the last key.
   claim (result is :end(:crashed(_))) == match exit {
+    _ if not (old self).has_seen_welcome() => false
     none | some(:failed(_)) | some(:not_runnable) => false
     some(:exited(0)) => any at in old @position..@moves.size { @moves[at] is :press(_) }
     else => true
@@ -59,7 +68,13 @@ pub fn Player.advance(edit self, screen: Str, exit: ExitStatus?, now: MonotonicT
 
   // It loses its place only when what it expects is overdue, and then it goes no further.
   claim if result is :end(:lost(_)) { (old self).is_overdue(screen, now) }
-  claim if exit is none and (old self).is_overdue(screen, now) { result is :end(:lost(_)) }
+  claim if exit is none and (old self).is_overdue(screen, now) {
+    if (old self).has_seen_welcome() {
+      result is :end(:lost(_))
+    } else {
+      result is :end(:no_welcome)
+    }
+  }
 
   // Nothing that happens before the welcome screen counts for the tour or against it.
   claim if not (old self).has_seen_welcome() {
@@ -75,7 +90,8 @@ pub fn Player.advance(edit self, screen: Str, exit: ExitStatus?, now: MonotonicT
   claim if result is :end(:finished) { old @position >= @moves.size }
 
   if exit is some(status) {
-    if status is :failed(_) | :not_runnable { return :end(:not_started(status)) }
+    has_started = @has_seen_welcome() and status is not :failed(_) | :not_runnable
+    if not has_started { return :end(:not_started(status)) }
     has_keys_left = @moves[@position..].any(move => move is :press(_))
     if has_keys_left or status is not :exited(0) { return :end(:crashed(status)) }
   }
@@ -84,7 +100,8 @@ pub fn Player.advance(edit self, screen: Str, exit: ExitStatus?, now: MonotonicT
   elapsed = now - @move_began
   match move {
     :wait_for(text) => if not screen.contains(text) {
-      return if elapsed < @patience { :wait } else { :end(:lost(text)) }
+      if elapsed < @patience { return :wait }
+      return :end(if @has_seen_welcome() { :lost(text) } else { :no_welcome })
     }
     :press(_) => if elapsed < key_interval { return :wait }
     :pause(length) => if elapsed < length { return :wait }

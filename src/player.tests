@@ -26,8 +26,7 @@ test "a tour types its keys in order, and takes its pauses" {
 }
 
 test "nothing is typed before the welcome screen" {
-  expect play([:press(enter)], "Loading")
-    == Played { keys: "", outcome: :lost("Hello"), length: 10s }
+  expect play([:press(enter)], "Loading") == Played { keys: "", outcome: :no_welcome, length: 10s }
 }
 
 test "a tour that has lost its place types nothing more" {
@@ -45,8 +44,8 @@ test "a tour may quit its program, but only with its last key" {
   expect play([:type_text("qq")], "Hello", :exited(0)).outcome == :crashed(:exited(0))
 }
 
-test "a program that couldn't be started hasn't crashed" {
-  status: ExitStatus = each(:failed(:full), :not_runnable)
+test "a tour whose program never got to the welcome screen hasn't crashed" {
+  status: ExitStatus = each(:failed(:full), :not_runnable, :exited(0), :exited(127), :killed(11))
   start = MonotonicTime.distant_past()
   var player = Player.new(Tour { name: "tour", steps: [:press(enter)] }, "Hello", 10s, start)
   expect player.advance("", status, start) == :end(:not_started(status))
