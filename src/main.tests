@@ -394,6 +394,24 @@ test "slides that a visitor plays again get their allowances again" {
   })
 }
 
+test "the slide from which a visitor plays them again gets its allowance too" {
+  slides: List<ScriptStep> = [
+    :sleep(100ms),
+    :stdout("\u{1b}[5Hhalite"),
+    :sleep(20s),
+    :stdout("\u{1b}[5Hgypsum"),
+    :read_until("r"),
+  ]
+  with_signed_guestbook(slides + slides, host => {
+    pass(22s)
+    host.type_text("r")
+    pass(43.5s)
+    expect screen(host).contains("gypsum")
+    pass(400ms)
+    expect screen(host).contains(warning)
+  })
+}
+
 test "a ticking clock doesn't keep a session" {
   var ticks = List<ScriptStep>()
   for second in 0..100 { ticks.extend([:stdout("\u{1b}[5H{second}"), :sleep(1s)]) }
