@@ -26,6 +26,42 @@ test "slides are new only the first time round" {
   expect news_in(["halite", "gypsum", "", "halite", "gypsum"]) == [true, true, false, false, false]
 }
 
+// Few enough that generated screens often share some.
+table Word | text: Str {
+  salt     | "salt"
+  clay     | "clay"
+  brine    | "brine"
+  wide     | "塩"
+  year     | "1850"
+  depth    | "135m"
+}
+
+fn screen_of(words: [Word]) -> Text { words.map(word => word.text).join(" ") }
+
+test "a screen that was up at the key, and has gone, takes no later one's allowance" (
+  at_key: List<Word>,
+  later: List<List<Word>>,
+) {
+  frames_until_it_goes = each(1, 3)
+  var seen = SeenText.new(), from_blank = SeenText.new()
+  for _ in 0..frames_until_it_goes { _ = seen.measure(screen_of(at_key)) }
+  _ = seen.measure("")
+  _ = from_blank.measure("")
+  for words in later {
+    expect seen.measure(screen_of(words)) == from_blank.measure(screen_of(words))
+  }
+}
+
+test "whatever loops has no new text by its third time round" (slides: List<List<Word>>) {
+  var seen = SeenText.new()
+  for round in 1..=3 {
+    for words in slides {
+      page = seen.measure(screen_of(words))
+      if round == 3 { expect not page.has_new_text }
+    }
+  }
+}
+
 test "every word on the screen counts, whether or not it's new" {
   var seen = SeenText.new()
   expect seen.measure("salt salt salt") == Page { words: 3, has_new_text: true }
