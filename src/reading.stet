@@ -25,23 +25,49 @@ fn words_in(screen: Str) -> List<Text> {
   words
 }
 
-// What a visitor has been shown since their last key.
-pub type SeenText { words: Set<Text> = Set(), most_words: Size = 0 }
+// `words` leaves out those with digits, and `word_count` doesn't.
+type ScreenWords { words: Set<Text>, word_count: Size }
+
+// What has appeared since a visitor's last key. That leaves out the screen on which they pressed
+// it, whose text is new again if it goes and comes back.
+pub type SeenText {
+  words: Set<Text> = Set(),
+  most_words: Size = 0,
+  last_screen: ScreenWords? = none,
+}
 
 pub fn SeenText.new() -> SeenText { SeenText {} }
 
-// Text is new if it has a word that wasn't shown before, or more words than any screen before.
+// Text is new if it has a word that hasn't appeared before, or grows to more words than before.
 // A number that only changes is a clock or a gauge, which would keep an empty terminal forever.
 pub fn SeenText.measure(edit self, screen: Str) -> Page {
   if @words.size > max_remembered_words { @words.clear() }
 
-  words = words_in(screen)
-  var has_new_text = words.size > @most_words
-  @most_words = max(@most_words, words.size)
-  for word in words {
-    has_digit = word.chars.any(char => unicode.is_digit(char))
-    if not has_digit and @words.add(word) { has_new_text = true }
+  all = words_in(screen)
+  shown = ScreenWords {
+    words: Set.of(all.filter(word => not has_digit(word))),
+    word_count: all.size,
   }
 
-  Page { words: words.size, has_new_text }
+  has_new_text = if @last_screen.take() is some(last) {
+    @note_changes(last, shown)
+  } else {
+    not all.is_empty()
+  }
+
+  @last_screen = shown
+  Page { words: all.size, has_new_text }
 }
+
+// Returns whether anything appeared for the first time.
+fn SeenText.note_changes(edit self, earlier: ScreenWords, later: ScreenWords) -> Bool {
+  var has_new_text = later.word_count > max(earlier.word_count, @most_words)
+  for word in later.words {
+    if not earlier.words.has(word) and @words.add(word) { has_new_text = true }
+  }
+
+  if has_new_text { @most_words = max(@most_words, later.word_count) }
+  has_new_text
+}
+
+fn has_digit(word: Str) -> Bool { word.chars.any(char => unicode.is_digit(char)) }

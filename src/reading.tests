@@ -23,7 +23,8 @@ test "a clock, a gauge and a spinner aren't new" {
 }
 
 test "slides are new only the first time round" {
-  expect news_in(["halite", "gypsum", "", "halite", "gypsum"]) == [true, true, false, false, false]
+  expect news_in(["menu", "halite", "gypsum", "", "halite", "gypsum"])
+    == [true, true, true, false, false, false]
 }
 
 // Few enough that generated screens often share some.
