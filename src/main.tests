@@ -220,6 +220,21 @@ test "a key at any point of a tour swaps in the waiting copy, which gets no scri
   })
 }
 
+test "a first key gets the waiting copy, even while that redraws its welcome screen" {
+  var steps: List<ScriptStep> = [:sleep(5s)]
+  for _ in 0..50 {
+    steps.extend([:stdout("Welcome"), :sleep(200ms), :stdout("\u{1b}[H\u{1b}[2J"), :sleep(100ms)])
+  }
+
+  delay = 6s + each(0..6) * 50ms
+  with_gallery([exhibit("brine")], [("brine", Script { steps })], host => {
+    pass(delay)
+    host.type_text(" ")
+    expect becomes_true(500ms, () => screen(host).words().list() == ["Welcome", "brine"])
+    expect Exec.signals == []
+  })
+}
+
 test "a tour that visitors keep interrupting isn't retired" {
   with_gallery([exhibit("brine", [pump_tour])], [("brine", pumps())], host => {
     for _ in 0..4 {
