@@ -143,7 +143,7 @@ pub fn Host.press(edit self, key: tui.Event, now: MonotonicTime) {
 
   claim if old @stage is not :visit(_)
       and (old @bays).get(old @current) is some(bay)
-      and bay.standby.welcoming_copy() is some(id) {
+      and bay.standby.welcoming_copy(now) is some(id) {
     @visitor_copy() == id and Processes.start never called
   }
 

@@ -26,9 +26,10 @@ pub type Standby {
 
 pub spec fn Standby.waiting_copy(self) -> InstanceId? { @instance?.id }
 
-// The waiting copy, if it's running and at its welcome screen.
-pub spec fn Standby.welcoming_copy(self) -> InstanceId? {
-  if @is_ready() and @shows_welcome() and @instance is some(waiting) and waiting.exit is none {
+// The waiting copy, if it's running and a visitor has just seen its welcome screen, or can now.
+pub spec fn Standby.welcoming_copy(self, now: MonotonicTime) -> InstanceId? {
+  is_welcoming = @welcome_last_seen is some(seen) and (now - seen < 1s or @shows_welcome())
+  if is_welcoming and @instance is some(waiting) and waiting.exit is none {
     waiting.id
   } else {
     none
@@ -47,6 +48,11 @@ pub fn Standby.ready_instance(self) -> read Instance? {
 
 // Starts a copy when one is due, and gives up on one that has died or isn't at its welcome screen.
 pub fn Standby.tend(edit self, edit processes: Processes, now: MonotonicTime) {
+  // A running copy that shows its welcome screen is kept, and is ready from then on.
+  claim if old @instance is some(waiting) and waiting.exit is none and (old self).shows_welcome() {
+    @waiting_copy() == waiting.id and @welcome_last_seen == now
+  }
+
   waiting = @instance else {
     if now >= @start_time {
       @instance = processes.start(@exhibit.command, :visitor)
