@@ -24,6 +24,7 @@
 ## Other rules
 - The key that begins a visit, and the key that answers a warning, aren't passed to the exhibit.
 - A visitor gets the exhibit that's on show, or the next working one if that isn't ready.
+- If the waiting copy has been away from its welcome screen for a second, they get a new one.
 - Exhibits take turns, with 3 seconds of welcome screen and then one tour. One that has no tours
   left shows its welcome screen for 20 seconds. One that isn't ready is skipped.
 - A tour types a key about every 150 ms, and its last screen stays for 2 seconds.

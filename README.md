@@ -75,8 +75,9 @@ The numbers are those of the rules in NOTES.md.
    processes, files and last picture really go is only tested. So is that it can't dump core, and
    which variables it gets.
 4. **The first key.** It always begins a visit, with a copy that has been sent no key. If the
-   exhibit on show has one ready at its welcome screen, it's that one, and the key starts no
-   program. Keeping one ready, and how soon it's drawn, are only tested.
+   exhibit on show has one running that was at its welcome screen in the last second, it's that
+   one, and the key starts no program. Starting one in time, and how soon it's drawn, are only
+   tested.
 5. **Going back to the tours.** The warning begins at the first frame after the allowance, and the
    visit ends at the first frame after the warning. Apart from a key, only two things put that off:
    new text within `follow_seconds` of the last key, and a screen with more words than the allowance

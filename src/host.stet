@@ -161,7 +161,7 @@ pub fn Host.press(edit self, key: tui.Event, now: MonotonicTime) {
 
 fn Host.begin_visit(edit self, now: MonotonicTime) {
   if not @bays[@current].standby.is_ready() { @current = @next_ready_bay() else @current }
-  instance = @bays[@current].standby.hand_over(edit @processes)
+  instance = @bays[@current].standby.hand_over(edit @processes, now)
   @set_stage(:visit(Visit.new(instance, @pace, now)))
 }
 

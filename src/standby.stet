@@ -7,6 +7,9 @@ import ./instances { Instance, InstanceId, Processes, Report }
 const first_retry_delay = 1s
 const max_retry_delay = 1m
 
+// A welcome screen that blinks or is redrawn may be without its text for this long.
+const longest_blink = 1s
+
 pub type Standby {
   pub readonly exhibit: Exhibit,
   patience: Duration,
@@ -74,14 +77,16 @@ pub fn Standby.tend(edit self, edit processes: Processes, now: MonotonicTime) {
 
 // Returns the waiting copy, even if it's still loading. If that has died or moved on from its
 // welcome screen, a new one is started. The next `tend` starts its replacement.
-pub fn Standby.hand_over(edit self, edit processes: Processes) -> Instance {
+pub fn Standby.hand_over(edit self, edit processes: Processes, now: MonotonicTime) -> Instance {
   claim result.id.typist == :visitor and result.is_untouched and result.exit is none
   claim if (old self).waiting_copy() is some(id) and result.id != id {
     Children<InstanceId>.stop(key: id) called
   }
 
   has_died = @instance is some(waiting) and waiting.exit is not none
-  if has_died or (@is_ready() and not @shows_welcome()) { @discard(edit processes) }
+  has_moved_on =
+    @welcome_last_seen is some(seen) and now - seen >= longest_blink and not @shows_welcome()
+  if has_died or has_moved_on { @discard(edit processes) }
   @welcome_last_seen = none
   @instance.take() else processes.start(@exhibit.command, :visitor)
 }

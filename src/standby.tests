@@ -32,12 +32,14 @@ fn Bench.run_for(edit self, length: Duration) {
   }
 }
 
+fn Bench.hand_over(edit self) -> Instance { @standby.hand_over(edit @processes, Clock.monotonic()) }
+
 test "the copy that's handed over is already at its welcome screen, and is replaced" {
   var bench = Bench.new(Script { steps: [:sleep(5s), :stdout("Hello"), :read_to_end] })
   bench.run_for(4s)
   expect not bench.standby.is_ready()
   bench.run_for(1m)
-  expect bench.standby.hand_over(edit bench.processes).text().contains("Hello")
+  expect bench.hand_over().text().contains("Hello")
   expect not bench.standby.is_ready()
   bench.run_for(6s)
   expect bench.standby.is_ready() and Exec.calls.size == 2 and Log.lines == []
@@ -60,7 +62,7 @@ test "a copy that has left its welcome screen by itself isn't handed over" {
   var bench =
     Bench.new(Script { steps: [:stdout("Hello"), :sleep(5s), :stdout("\rAsleep"), :read_to_end] })
   bench.run_for(6s)
-  expect bench.standby.hand_over(edit bench.processes).id.serial == 2
+  expect bench.hand_over().id.serial == 2
 }
 
 test "a copy that has only just died isn't handed over" {
@@ -71,5 +73,5 @@ test "a copy that has only just died isn't handed over" {
   }
 
   expect bench.standby.is_ready()
-  expect bench.standby.hand_over(edit bench.processes).id.serial == 2
+  expect bench.hand_over().id.serial == 2
 }
