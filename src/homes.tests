@@ -28,3 +28,38 @@ test "no other user may look in a home" {
   homes = Homes.open("work")
   expect file_details.metadata(homes.create(1).path, false)?.mode == 0o700
 }
+
+type Mishap = work_removed | homes_removed | file_in_the_way | denied | full
+type Mishaps = List<(Mishap, Bool)> where it.size <= 6
+
+// Each mishap may have a copy start during it.
+test "once any mishaps are over, homes can be made, and are still this host's" (mishaps: Mishaps) {
+  var homes = Homes.open("work")
+  for serial, (mishap, has_start) in mishaps {
+    match mishap {
+      :work_removed => io.remove_tree("work")
+      :homes_removed => io.remove_tree("work/docent-homes")
+      :file_in_the_way => {
+        io.remove_tree("work")
+        io.save("work", "")
+      }
+      :denied => Fs.denied = ["work/docent-homes"]
+      :full => Fs.free_bytes = 0
+    }
+
+    if has_start {
+      _ = homes.create(serial) catch _ {}
+    }
+
+    Fs.denied = []
+    Fs.free_bytes = 1 << 30
+    if mishap is :file_in_the_way { io.remove("work") }
+  }
+
+  home = homes.create(mishaps.size)
+  expect home.absolute_path == io.real_path(home.path)
+  expect file_details.metadata("work/docent-homes", false)?.mode == 0o700
+  expect Homes.open("work") fails io.Error { reason: :busy, .. }
+  homes.remove(mishaps.size)
+  expect not io.exists(home.path)
+}
