@@ -44,5 +44,5 @@
 - The mouse isn't used.
 - Time that's spent waiting for a stalled terminal counts toward no allowance, warning or tour.
   Any other stall of the host, such as a slow disk's, counts as a tenth of a second at most.
-- The homes are in `docent-homes` in the work folder, which is emptied at each start. One that
-  can't be removed is logged, and never used again.
+- The homes are in `docent-homes` in the work folder, which is emptied at each start, and made again
+  if it's removed. A home that can't be removed is logged, and never used again.

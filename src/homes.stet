@@ -15,8 +15,7 @@ pub type Homes {
 // using the folder.
 pub fn Homes.open(work_folder: Path) -> Homes {
   root: Path = "{work_folder}/docent-homes"
-  io.make_private_folders(root)
-  lock = io.lock("{root}/", 0s)
+  lock = make_and_lock(root)
   homes = Homes {
     root,
     absolute_root: io.real_path(root),
@@ -28,9 +27,17 @@ pub fn Homes.open(work_folder: Path) -> Homes {
   homes
 }
 
+fn make_and_lock(root: Path) -> io.Lock {
+  io.make_private_folders(root)
+  io.lock("{root}/", 0s)
+}
+
 pub data Home { path: Path, absolute_path: Text }
 
-pub fn Homes.create(self, serial: Int) -> Home {
+pub fn Homes.create(edit self, serial: Int) -> Home {
+  // A job that cleans up temporary files may have removed the folder.
+  if not io.exists(@root) { @_lock = make_and_lock(@root) }
+
   name = @name_of(serial)
   path: Path = "{@root}/{name}"
   file_details.make_folder(path, 0o700, durable: false)

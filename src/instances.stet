@@ -63,7 +63,7 @@ pub fn Processes.start(edit self, command: CommandWords, typist: Typist) -> Inst
   Instance { id, is_untouched: proof_only(true), pane: tui.Pane.new(@size.columns, @size.rows, 0) }
 }
 
-fn Processes.spawn(self, command: CommandWords, id: InstanceId) -> exec.StartResult {
+fn Processes.spawn(edit self, command: CommandWords, id: InstanceId) -> exec.StartResult {
   home = @homes.create(id.serial) catch e {
     Log.line("couldn't make a copy's home: {e}")
     return :failed(e.reason)

@@ -75,8 +75,8 @@ test "a copy inherits no folder to save in, and can't dump core" {
 
 test "a copy that can't have a home isn't started" {
   var processes = new_processes()
-  io.remove("work/docent-homes")
+  Fs.denied = ["work/docent-homes"]
   var quiz = processes.start(["quiz"], :visitor)
   run_to_exit(edit processes, edit quiz)
-  expect Exec.calls == [] and quiz.exit == :failed(:missing)
+  expect Exec.calls == [] and quiz.exit == :failed(:denied)
 }
