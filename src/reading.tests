@@ -53,6 +53,18 @@ test "a screen that was up at the key, and has gone, takes no later one's allowa
   }
 }
 
+test "a screen isn't new for being redrawn, wherever a frame catches it" (
+  words: List<Word>,
+  cuts: List<u8>,
+) {
+  var seen = SeenText.new()
+  _ = seen.measure(screen_of(words))
+  for cut in cuts {
+    expect not seen.measure(screen_of(words.first_items(cut % 8))).has_new_text
+    expect not seen.measure(screen_of(words)).has_new_text
+  }
+}
+
 test "whatever loops has no new text by its third time round" (slides: List<List<Word>>) {
   var seen = SeenText.new()
   for round in 1..=3 {
