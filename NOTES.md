@@ -35,10 +35,9 @@
 - A waiting copy that dies, or isn't at its welcome screen for `patience_seconds`, is replaced after
   a second. That delay doubles, up to a minute, while it keeps happening.
 - A word is a run of letters and digits, or one wide letter, as in Chinese.
-- Text is new when a word appears for the first time since the last key, or the screen grows to more
-  words than it had with any earlier new text. The screen at the key isn't counted, so it's new if
-  it goes and comes back. Words with digits only count toward the number, so clocks and looping
-  animations don't keep a session.
+- Text is new if, since the last key, the screen hasn't had that word or that many words. Words with
+  digits only count toward the number, so clocks and looping animations don't keep a session.
+- The text that was up at the key is new once more if it goes for a second and then comes back.
 - New text that restarts the allowance also withdraws the warning.
 - Ctrl-C, Ctrl-Z, Ctrl-\ and Ctrl-S are ordinary keys, unless an exhibit turns their meanings on.
 - The mouse isn't used.

@@ -178,18 +178,18 @@ pub fn Host.advance(edit self, now: MonotonicTime) {
   // That allowance was enough for what's on their screen.
   claim if old @stage is :visit(visit) and @stage is not :visit(_) {
     visit.attention.warned_at is some(warned)
-      and not visit.attention.is_restarted_by(visit.page(), now)
-      and is_time_to_read(@pace, visit.page().words, warned - visit.attention.reading_since)
+      and not visit.attention.is_restarted_by(visit.page(now), now)
+      and is_time_to_read(@pace, visit.page(now).words, warned - visit.attention.reading_since)
   }
 
   // Once they have ignored it, the visit does end.
   claim if old @stage is :visit(visit) and visit.attention.has_ignored_warning(now) {
-    @stage is :welcome(_) or visit.attention.has_more_to_read(visit.page(), now)
+    @stage is :welcome(_) or visit.attention.has_more_to_read(visit.page(now), now)
   }
 
   // Until then, the allowance and the warning keep time.
   claim if old @stage is :visit(visit) and @attention() is some(later) {
-    visit.attention.leads_to(later, visit.page(), now)
+    visit.attention.leads_to(later, visit.page(now), now)
   }
 
   // A tour is played until it has an outcome, and then leaves, so that it's counted only once.

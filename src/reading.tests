@@ -3,10 +3,27 @@ expect words_in("┌──┐ ** -> ░░") == []
 expect words_in("│ Sól kamienna,\n135 m │") == ["Sól", "kamienna", "135", "m"]
 expect words_in("NaCl岩塩 rock") == ["NaCl", "岩", "塩", "rock"]
 
+const frame = 40ms
+
+type Watcher { seen: SeenText = SeenText.new(), now: MonotonicTime = MonotonicTime.distant_past() }
+
+// Shows a screen for this long, and says whether it had new text in any frame.
+fn Watcher.show(edit self, screen: Str, length: Duration = 2s) -> Page {
+  end = @now + length
+  var page = Page { words: 0, has_new_text: false }
+  while @now < end {
+    next = @seen.measure(screen, @now)
+    page = Page { words: next.words, has_new_text: page.has_new_text or next.has_new_text }
+    @now += frame
+  }
+
+  page
+}
+
 // Shows the screens in order, and returns which of them had new text.
 fn news_in(screens: [Str]) -> List<Bool> {
-  var seen = SeenText.new(), news = List<Bool>()
-  for screen in screens { news.push(seen.measure(screen).has_new_text) }
+  var watcher = Watcher {}, news = List<Bool>()
+  for screen in screens { news.push(watcher.show(screen).has_new_text) }
   news
 }
 
@@ -43,13 +60,12 @@ test "a screen that was up at the key, and has gone, takes no later one's allowa
   at_key: List<Word>,
   later: List<List<Word>>,
 ) {
-  frames_until_it_goes = each(1, 3)
-  var seen = SeenText.new(), from_blank = SeenText.new()
-  for _ in 0..frames_until_it_goes { _ = seen.measure(screen_of(at_key)) }
-  _ = seen.measure("")
-  _ = from_blank.measure("")
+  var watcher = Watcher {}, from_blank = Watcher {}
+  _ = watcher.show(screen_of(at_key), each(frame, 2s))
+  _ = watcher.show("")
+  _ = from_blank.show("")
   for words in later {
-    expect seen.measure(screen_of(words)) == from_blank.measure(screen_of(words))
+    expect watcher.show(screen_of(words)) == from_blank.show(screen_of(words))
   }
 }
 
@@ -57,26 +73,27 @@ test "a screen isn't new for being redrawn, wherever a frame catches it" (
   words: List<Word>,
   cuts: List<u8>,
 ) {
-  var seen = SeenText.new()
-  _ = seen.measure(screen_of(words))
+  var watcher = Watcher {}
+  gap = each(frame, 900ms)
+  _ = watcher.show(screen_of(words))
   for cut in cuts {
-    expect not seen.measure(screen_of(words.first_items(cut % 8))).has_new_text
-    expect not seen.measure(screen_of(words)).has_new_text
+    expect not watcher.show(screen_of(words.first_items(cut % 8)), gap).has_new_text
+    expect not watcher.show(screen_of(words), frame).has_new_text
   }
 }
 
 test "whatever loops has no new text by its third time round" (slides: List<List<Word>>) {
-  var seen = SeenText.new()
+  var watcher = Watcher {}
   for round in 1..=3 {
     for words in slides {
-      page = seen.measure(screen_of(words))
+      page = watcher.show(screen_of(words))
       if round == 3 { expect not page.has_new_text }
     }
   }
 }
 
 test "every word on the screen counts, whether or not it's new" {
-  var seen = SeenText.new()
-  expect seen.measure("salt salt salt") == Page { words: 3, has_new_text: true }
-  expect seen.measure("salt salt salt") == Page { words: 3, has_new_text: false }
+  var watcher = Watcher {}
+  expect watcher.show("salt salt salt") == Page { words: 3, has_new_text: true }
+  expect watcher.show("salt salt salt") == Page { words: 3, has_new_text: false }
 }

@@ -2,13 +2,11 @@
 import children { Children }
 import ./gallery { Exhibit }
 import ./instances { Instance, InstanceId, Processes, Report }
+import ./reading { longest_blink }
 
 // The wait before a restart doubles, so that a broken exhibit doesn't flood the log.
 const first_retry_delay = 1s
 const max_retry_delay = 1m
-
-// A welcome screen that blinks or is redrawn may be without its text for this long.
-const longest_blink = 1s
 
 pub type Standby {
   pub readonly exhibit: Exhibit,

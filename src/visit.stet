@@ -39,16 +39,16 @@ pub fn Visit.is_restart(self, key: tui.Event) -> Bool {
 }
 
 // What the next `judge` will find on the screen. It's for claims.
-pub fn Visit.page(self) -> Page {
+pub fn Visit.page(self, now: MonotonicTime) -> Page {
   var seen = copy @seen
-  seen.measure(@instance.text())
+  seen.measure(@instance.text(), now)
 }
 
 pub fn Visit.judge(edit self, now: MonotonicTime) -> Verdict {
   claim @instance.id == old @instance.id and @verdict == result
   claim if result is :gone { (old @attention).has_ignored_warning(now) }
 
-  @verdict = @attention.judge(@seen.measure(@instance.text()), now)
+  @verdict = @attention.judge(@seen.measure(@instance.text(), now), now)
   @verdict
 }
 
