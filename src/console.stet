@@ -27,6 +27,9 @@ pub fn run(screen: Screen, gallery: Gallery, gallery_folder: Str, work_folder: P
 }
 
 fn serve(edit host: Host, screen: Screen) {
+  // A key that came at the last moment of a warning is passed on before the warning can run out.
+  claim before Host.advance(_, time) { last pass_keys(now: passed) returned _ and passed == time }
+
   var display = tui.Display.new(tui.Modes { paste: false, palette: terminal.palette(:output) })
   var clock = HostClock.new()
   var keyboard = Keyboard.new(clock.now)
