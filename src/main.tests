@@ -113,6 +113,14 @@ test "a tour plays again and again, each time on a new copy" {
   })
 }
 
+test "a tour presses a key with its modifiers" {
+  tour = `{"name": "keys", "steps": [{"press": "ctrl+a"}, {"press": "shift+tab"}]}`
+  with_gallery([exhibit("brine", [tour])], [("brine", program("brine"))], _ => {
+    pass(3s)
+    expect Exec.stdin_of(1) == "\u{1}\u{1b}[Z"
+  })
+}
+
 test "each exhibit plays its own tours, and one's failures aren't the other's" {
   exhibits = [exhibit("brine", [pump_tour]), exhibit("shaft", [lost_tour])]
   with_gallery(exhibits, [("brine", pumps()), ("shaft", program("shaft"))], host => {
