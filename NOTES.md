@@ -12,6 +12,18 @@
   (ten minutes) after the last key no longer restarts the allowance. The warning still comes first.
 - **Should retirement outlast a restart?** It doesn't, so restarting the host is how a mended tour
   gets another chance.
+- **Is a page new if only its figures have changed?** It isn't, since it can't be told from a clock
+  or a gauge. So slides that turn by themselves, with the same labels and other numbers, share one
+  allowance, and the warning can cover a slide that has only just appeared. Counting them as new
+  would let a clock hold an empty terminal for `follow_seconds`.
+- **Are any terminals on slow serial lines?** Time spent sending to the terminal isn't counted, so a
+  full-screen animation stretches an allowance and a tour's pauses, about 4 times at 115,200 baud
+  and 50 times at 9,600. Counting it would shorten the time to read a page that arrives slowly.
+- **Must the terminal confirm that it has shown the warning?** It needn't. One that freezes without
+  holding up its output, as a hung SSH link does at first, is reset with the warning unseen. Asking
+  it to confirm would keep a session forever on a terminal that never replies.
+- **Should exhibits be sandboxed?** They aren't. One that saves in a fixed place, such as /tmp, shows
+  it to later visitors and shares it with tours. A sandbox needs more rights, or more setup.
 
 ## Rules that must always hold
 1. No scripted key ever reaches a visitor's session.

@@ -67,7 +67,8 @@ The numbers are those of the rules in NOTES.md.
    which began after the allowance for their screen, or by pressing Enter once its program has
    ended. The host chooses to show the warning for all of that time. Every key that's read ends the
    warning and restarts the allowance. Counting the words, noticing new text and what the warning
-   says are only tested.
+   says are only tested. A page gets only what's left of the current allowance if it doesn't count
+   as new, as when only its numbers differ, or if it comes after `follow_seconds`.
 3. **Privacy.** A copy's screen takes no other copy's output. A visitor is shown their own copy's
    screen, and no copy's during the warning. With nobody there, the picture reads only a tour's
    screen, or that of a copy which has been sent no key. The host asks for a copy to be killed as it
@@ -88,10 +89,11 @@ The numbers are those of the rules in NOTES.md.
    its program ended, other than cleanly after the last key, and loses its place only if the text
    that it waits for is overdue. Turning a tour's steps into keys and waits is only tested.
 
-The proofs are about the host's decisions, given the times and the output that it's handed. The
-event loop, the clock and drawing the chosen picture are tested, as is cleaning up after a signal.
+The proofs are about the host's decisions, given the times and the output that it's handed. Those
+times leave out waits for the terminal, so on a slow one everything takes longer. The event loop,
+the clock and drawing the chosen picture are tested, as is cleaning up after a signal.
 It isn't proved that the host never panics. That time doesn't run backward in a visit is checked at
 run time.
 
-The scripts in test/ try the built program on a real terminal, for which they need tmux, bash and
-Python.
+The scripts in test/ try the built program on a real terminal, for which they need tmux, bash,
+flock and Python.
