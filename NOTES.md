@@ -22,8 +22,8 @@
 - **Must the terminal confirm that it has shown the warning?** It needn't. One that freezes without
   holding up its output, as a hung SSH link does at first, is reset with the warning unseen. Asking
   it to confirm would keep a session forever on a terminal that never replies.
-- **Should exhibits be sandboxed?** They aren't. One that saves in a fixed place, such as /tmp, shows
-  it to later visitors and shares it with tours. A sandbox needs more rights, or more setup.
+- **Should exhibits be sandboxed?** They aren't. One that saves in a fixed place, such as /tmp,
+  can show it to later visitors, and shares it with tours. A sandbox needs more rights or setup.
 
 ## Rules that must always hold
 1. No scripted key ever reaches a visitor's session.
