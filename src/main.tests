@@ -321,6 +321,16 @@ test "an abandoned session is warned and then reset, and the next visitor sees n
   })
 }
 
+test "someone who arrives at the warning and presses Space sees nothing of the last visit" {
+  with_signed_guestbook([:read_to_end], host => {
+    pass(30s)
+    expect screen(host).contains(warning)
+    host.type_text(" ")
+    pass(1s)
+    expect not screen(host).contains("Ada")
+  })
+}
+
 test "any key answers the warning, and isn't typed into the exhibit" {
   key = each("q", "\r", "\t", "\u{3}", "\u{1b}", "\u{1b}[99~")
   with_signed_guestbook([:read_to_end], host => {
