@@ -80,6 +80,10 @@ spec fn Host.attention(self) -> Attention? {
   if @stage is :visit(visit) { visit.attention } else { none }
 }
 
+spec fn Host.is_warning(self) -> Bool {
+  @stage is :visit(visit) and visit.attention.warned_at is not none
+}
+
 spec fn Host.has_same_failures(self, earlier: Host) -> Bool {
   @bays.size == earlier.bays.size and every index, bay in @bays {
     bay.repertoire.has_same_failures(earlier.bays[index].repertoire)
@@ -134,6 +138,16 @@ pub fn Host.press(edit self, key: tui.Event, now: MonotonicTime) {
     and visit.attention.reading_since == now
 
   claim before Instance.press(_, _, typist, sent) { typist == :visitor and sent == key }
+
+  // Whoever is at the warning may be a stranger, so none of their keys reaches an exhibit. Unless
+  // they press 1, the session stays hidden, or is killed and gives way to an untouched copy.
+  claim if (old self).is_warning() { Instance.press never called }
+  claim if (old self).is_warning() and key is not :key(:char('1'), :plain) and not @is_warning() {
+    (old self).visitor_copy() is some(id)
+      and Children<InstanceId>.stop(key: id) called
+      and @stage is :visit(visit)
+      and visit.instance.is_untouched
+  }
 
   // A first key gets a copy that nobody has typed into. If one is at the welcome screen of the
   // exhibit on show, it's that one, so the visitor waits for no program to start.

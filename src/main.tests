@@ -476,6 +476,8 @@ test "Enter restarts a program that has ended, without what was typed meanwhile"
 
 table Keys      | bytes: Str {
   letter        | "q"
+  one           | "1"
+  two           | "2"
   enter         | "\r"
   escape        | "\u{1b}"
   half_a_key    | "\u{1b}[1"
@@ -486,20 +488,23 @@ table Keys      | bytes: Str {
 type Action = press(Keys) | resize | pause
 type Actions = List<Action> where it.size <= 6
 
+fn act(host: HostProcess, actions: Actions) {
+  for action in actions {
+    match action {
+      :press(keys) => host.type_text(keys.bytes)
+      :resize => for (columns, rows) in [(1, 1), (80, 24)] {
+        host.resize(columns, rows)
+        pass(100ms)
+      }
+      :pause => pass(12s)
+    }
+  }
+}
+
 test "whatever a visitor does last, the terminal is reset for the next" (actions: Actions) {
   set_time_limit(120s)
   with_signed_guestbook([:read_to_end], host => {
-    for action in actions {
-      match action {
-        :press(keys) => host.type_text(keys.bytes)
-        :resize => for (columns, rows) in [(1, 1), (80, 24)] {
-          host.resize(columns, rows)
-          pass(100ms)
-        }
-        :pause => pass(12s)
-      }
-    }
-
+    act(host, actions)
     pass(40s)
     expect screen(host).contains("Press any key to begin")
     shown_before = host.terminal_output().size
@@ -509,5 +514,22 @@ test "whatever a visitor does last, the terminal is reset for the next" (actions
     expect Exec.stdin_of(waiting_copy) == "Bo"
     expect not screen(host).contains("Ada")
       and not host.terminal_output()[shown_before..].contains("Ada")
+  })
+}
+
+type StrangersActions = Actions where not it.has(:press(:one))
+
+test "whatever a stranger does at the warning but press 1, they get nothing of the last visit" (
+  actions: StrangersActions,
+) {
+  set_time_limit(120s)
+  with_signed_guestbook([:read_to_end], host => {
+    pass(23.5s)
+    expect screen(host).contains(warning)
+    shown_to_first = host.terminal_output().size
+    act(host, actions)
+    pass(2s)
+    expect Exec.stdin_of(0) == "Ada"
+    expect not host.terminal_output()[shown_to_first..].contains("Ada")
   })
 }
