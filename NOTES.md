@@ -1,10 +1,6 @@
 # Notes
 
 ## Open questions
-- **What if the next visitor arrives before the reset?** The host can't tell two people apart, so
-  they find the last one's session. The warning hides the screen, but any key brings it back. A
-  "start over" key would help, and isn't offered because the spec allows no reset without an
-  unanswered warning.
 - **May a visitor restart a program that has ended?** We assumed so. Its last screen stays, with
   the usual allowance and warning, and Enter starts a fresh copy sooner.
 - **What's the allowance of an exhibit that never stops writing new text?** Taken literally it has
@@ -27,14 +23,20 @@
 
 ## Rules that must always hold
 1. No scripted key ever reaches a visitor's session.
-2. A reset comes only after the screen's reading allowance and an unanswered warning.
-3. Nothing that one visitor typed is shown to the next.
+2. A visitor loses a running session only by choosing 2 at the warning, or after the screen's
+   reading allowance and a whole countdown with no key at all.
+3. Nothing that one visitor typed is shown to the next. Once the warning is up, no key but 1 brings
+   the session back, and no key that's pressed at it reaches an exhibit.
 4. A visitor's first key gives them a copy that nobody has typed into, at once.
 5. A terminal that has been left always goes back to its tours.
 6. A tour that keeps crashing or losing its place is retired, and a tour that works never is.
 
 ## Other rules
-- The key that begins a visit, and the key that answers a warning, aren't passed to the exhibit.
+- The key that begins a visit isn't passed to the exhibit. Keys that follow it, or that follow an
+  answer to the warning, are, even if they arrive before the screen has been drawn.
+- With Alt, 1 and 2 don't answer the warning.
+- A key that leaves the warning up doesn't count as the last key for the allowance, for
+  `follow_seconds` or for what text is new.
 - A visitor gets the exhibit that's on show, or the next working one if that isn't ready.
 - If the waiting copy has been away from its welcome screen for a second, they get a new one.
 - Exhibits take turns, with 3 seconds of welcome screen and then one tour. One that has no tours

@@ -9,9 +9,23 @@ goes back to the tours. It runs on Linux.
     stet build
     tmp/main demo/gallery.json --work tmp/work 2>> docent.log
 
-No key stops it, so send it SIGTERM or close its terminal. Failed and retired tours are logged on
+No key stops Docent, so send it SIGTERM or close its terminal. Failed and retired tours are logged on
 standard error. It exits with 2 for a mistake in its options or its gallery file, and with 1 if it
 can't use the terminal or the work folder. Each terminal needs a work folder of its own.
+
+## The warning
+
+Docent can't tell two people apart, so the warning hides the session and asks whose visit it is.
+
+| Key | What it does |
+|-|-|
+| 1 | Brings the session back, and starts its allowance again. |
+| 2 | Destroys the session as a reset does, and begins a new visit at once. In the warning's first second it counts as any other key, since it was aimed at the exhibit. |
+| Any other | Starts the countdown again. The session stays hidden. |
+
+None of these keys reaches an exhibit. A session is in plain view until the warning comes, and
+whoever presses 1 is believed. New text from the exhibit withdraws the warning, and so shows the
+session to whoever is there.
 
 ## The gallery file
 
@@ -42,7 +56,7 @@ can't use the terminal or the work folder. Each terminal needs a work folder of 
 | `expect` | Waits until a row has this text. Choose text that wasn't on the screen before. |
 | `pause` | Waits this many seconds. |
 | `words_per_minute`, `base_seconds` | A screen's reading allowance is the base time plus the time to read its words. It counts from the last key or the last new text. |
-| `warning_seconds` | How long the warning waits for a key. |
+| `warning_seconds` | How long the warning's countdown lasts. |
 | `follow_seconds` | How long after a key new text still restarts the allowance. |
 | `patience_seconds` | How long to wait for a `welcome` or an `expect`. |
 | `retire_after` | How many crashes or lost places in a row retire a tour. |
@@ -63,26 +77,30 @@ The numbers are those of the rules in NOTES.md.
 1. **Scripted keys.** A tour's keys are sent only to a copy that was started for a tour, and a
    visitor is never given such a copy. A visitor's copy gets only keys that the keyboard's reader
    returned. Turning the terminal's bytes into keys is only tested.
-2. **Resets.** While the host runs, a visitor loses their copy only after the whole warning time,
-   which began after the allowance for their screen, or by pressing Enter once its program has
-   ended. The host chooses to show the warning for all of that time. Every key that's read ends the
-   warning and restarts the allowance. Counting the words, noticing new text and what the warning
-   says are only tested. A page gets only what's left of the current allowance if it doesn't count
-   as new, as when only its numbers differ, or if it comes after `follow_seconds`.
+2. **Resets.** While the host runs, a visitor loses their copy in only three ways: by pressing 2
+   once the warning has been up for a second, by pressing Enter on the last screen of a program that
+   has ended, or after a whole countdown with no key, in a warning that began after the allowance
+   for their screen. The host chooses to show the warning for all of that time. Every key that's
+   read restarts the allowance, or the countdown if it leaves the warning up. Counting the words,
+   noticing new text and what the warning says are only tested. A page gets only what's left of the
+   current allowance if it doesn't count as new, as when only its numbers differ, or if it comes
+   after `follow_seconds`.
 3. **Privacy.** A copy's screen takes no other copy's output. A visitor is shown their own copy's
-   screen, and no copy's during the warning. With nobody there, the picture reads only a tour's
-   screen, or that of a copy which has been sent no key. The host asks for a copy to be killed as it
-   leaves the stage, and for its home to be removed once it's reported to have ended. That its
-   processes, files and last picture really go is only tested. So is that it can't dump core, and
-   which variables it gets.
-4. **The first key.** It always begins a visit, with a copy that has been sent no key. If the
-   exhibit on show has one running that was at its welcome screen in the last second, it's that
-   one, and the key starts no program. Starting one in time, and how soon it's drawn, are only
-   tested.
+   screen, and no copy's during the warning. No key at the warning is sent to a copy. 1 brings the
+   session back, and no other key does, or changes when new text would. With nobody there, the
+   picture reads only a tour's screen, or that of a copy which has been sent no key. The host asks
+   for a copy to be killed as it leaves the stage, and for its home to be removed once it's reported
+   to have ended. That its processes, files and last picture really go is only tested. So is that it
+   can't dump core, and which variables it gets.
+4. **The first key.** It always begins a visit, with a copy that has been sent no key, and so does 2
+   once the warning has been up for a second. If the exhibit on show has one running that was at its
+   welcome screen in the last second, it's that one, and the key starts no program. Starting one in
+   time, and how soon it's drawn, are only tested.
 5. **Going back to the tours.** The warning begins at the first frame after the allowance, and the
-   visit ends at the first frame after the warning. Apart from a key, only two things put that off:
-   new text within `follow_seconds` of the last key, and a screen with more words than the allowance
-   was for. That frames keep coming, and that tours follow the welcome screen, are only tested.
+   visit ends at the first frame after the countdown. Apart from a key, only two things put that
+   off: new text within `follow_seconds` of the last key, and a screen with more words than the
+   allowance was for. That frames keep coming, and that tours follow the welcome screen, are only
+   tested.
 6. **Retirement.** A retired tour is never begun. A tour's count of failures rises by one when it
    crashes or loses its place, and is cleared when it finishes. Nothing else changes it, including
    a visitor, another tour or a copy that never got to its welcome screen. A tour crashes only if

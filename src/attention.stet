@@ -48,43 +48,56 @@ pub type Verdict = reading | asking(Duration) | gone
 pub type Attention {
   pub readonly pace: Pace,
   pub readonly last_key: MonotonicTime,
-  // The allowance counts from the last key or the last new text.
+  // The last key that was meant for the session. One that leaves the warning up wasn't.
+  pub readonly last_use: MonotonicTime,
+  // The allowance counts from the last use or the last new text.
   pub readonly reading_since: MonotonicTime,
   // The most words that the screen has had since then, so that blinking doesn't shorten it.
   pub readonly words: WordCount = 0,
+  // When the warning appeared. Its countdown runs from then, or from a later key.
   pub readonly warned_at: MonotonicTime? = none,
 }
-  claim 0s <= @reading_since - @last_key <= @pace.follow
+  claim 0s <= @reading_since - @last_use <= @pace.follow
   // No warning begins during the allowance.
   claim if @warned_at is some(warned) { is_time_to_read(@pace, @words, warned - @reading_since) }
 
 // Starts from a key that was pressed `now`.
 pub fn Attention.new(pace: Pace, now: MonotonicTime) -> Attention {
   claim result.pace == pace and result.warned_at is none
-  claim result.last_key == now and result.reading_since == now
+  claim result.last_key == now and result.last_use == now and result.reading_since == now
 
-  Attention { pace, last_key: now, reading_since: now }
+  Attention { pace, last_key: now, last_use: now, reading_since: now }
 }
 
-// Any key answers the warning, and starts the allowance again.
-pub fn Attention.note_key(edit self, now: MonotonicTime) {
+// A key that's meant for the session ends any warning, and starts the allowance again.
+pub fn Attention.note_use(edit self, now: MonotonicTime) {
   claim @pace == old @pace and @warned_at is none
-  claim @last_key == now and @reading_since == now
+  claim @last_key == now and @last_use == now and @reading_since == now
 
   self = Attention.new(@pace, now)
 }
 
-// Whether a whole warning has gone by, which began only after the reading allowance.
+// Any other key only starts the countdown again. If it counted as a use, it would let new text
+// withdraw the warning for longer, and so could bring the session back.
+pub fn Attention.note_presence(edit self, now: MonotonicTime) { @last_key = now }
+
+pub spec fn Attention.differs_only_by_key(self, earlier: Attention, now: MonotonicTime) -> Bool {
+  self == Attention { ..earlier, last_key: now }
+}
+
+// Whether a whole countdown has gone by with no key, in a warning that began only after the reading
+// allowance.
 pub spec fn Attention.has_ignored_warning(self, now: MonotonicTime) -> Bool {
   @warned_at is some(warned)
     and now - warned >= @pace.warning
-    and is_time_to_read(@pace, @words, warned - @last_key)
+    and now - @last_key >= @pace.warning
+    and is_time_to_read(@pace, @words, warned - @last_use)
     and is_time_to_read(@pace, @words, warned - @reading_since)
 }
 
 // Whether this page starts the allowance again.
 pub spec fn Attention.is_restarted_by(self, page: Page, now: MonotonicTime) -> Bool {
-  page.has_new_text and now - @last_key <= @pace.follow
+  page.has_new_text and now - @last_use <= @pace.follow
 }
 
 // Apart from a key, only this may put off a warning or a reset. It can't do so forever, since new
@@ -110,27 +123,28 @@ pub spec fn Attention.leads_to(self, later: Attention, page: Page, now: Monotoni
     later.warned_at is none
   }
 
-  later.pace == @pace and later.last_key == @last_key and has_right_allowance and has_right_warning
+  has_same_keys = later.last_key == @last_key and later.last_use == @last_use
+  later.pace == @pace and has_same_keys and has_right_allowance and has_right_warning
 }
 
 // The caller shows the warning for as long as this returns `:asking`.
 pub fn Attention.judge(edit self, page: Page, now: MonotonicTime) -> Verdict {
-  require @last_key <= @reading_since <= now
-  claim @pace == old @pace and @last_key == old @last_key
+  require @last_use <= @reading_since <= now
+  claim @pace == old @pace and @last_key == old @last_key and @last_use == old @last_use
   claim (old self).leads_to(self, page, now)
 
   // The warning is timed from the first of an unbroken run of `:asking` verdicts.
   claim @warned_at == if result is :reading { none } else { some((old @warned_at) else now) }
 
   // A visitor is gone only after the whole warning, which began only once they'd had time to
-  // read this screen, counting from their last key and from its newest text.
+  // read this screen, counting from their last use and from its newest text.
   claim if result is :gone {
     (old self).has_ignored_warning(now)
       and old @warned_at is some(warned)
       and is_time_to_read(@pace, page.words, warned - old @reading_since)
   }
 
-  claim if page.has_new_text and now - @last_key <= @pace.follow {
+  claim if page.has_new_text and now - @last_use <= @pace.follow {
     result is :reading and @reading_since == now
   } else {
     @reading_since == old @reading_since
@@ -142,11 +156,11 @@ pub fn Attention.judge(edit self, page: Page, now: MonotonicTime) -> Verdict {
     result is :asking(_)
   }
 
-  claim if old @warned_at is some(warned) and now - warned >= @pace.warning {
+  claim if old @warned_at is some(warned) and now - max(warned, @last_key) >= @pace.warning {
     (result is :gone) == is_time_to_read(@pace, @words, warned - @reading_since)
   }
 
-  if page.has_new_text and now - @last_key <= @pace.follow {
+  if page.has_new_text and now - @last_use <= @pace.follow {
     @reading_since = now
     @words = page.words
     @warned_at = none
@@ -162,7 +176,7 @@ pub fn Attention.judge(edit self, page: Page, now: MonotonicTime) -> Verdict {
   }
 
   @warned_at = warned
-  time_left = @pace.warning - (now - warned)
+  time_left = @pace.warning - (now - max(warned, @last_key))
   if time_left > 0s { :asking(time_left) } else { :gone }
 }
 
@@ -180,10 +194,10 @@ pub proof fn empty_terminal_is_reset(
   require is_time_to_read(
     start.pace,
     max(start.words, page.words),
-    first_frame - start.last_key - start.pace.follow,
+    first_frame - start.last_use - start.pace.follow,
   )
   require start.leads_to(first, page, first_frame), first.leads_to(second, page, second_frame)
   require (start.warned_at else first_frame) <= first_frame <= second_frame
-  require now - second_frame >= start.pace.warning
+  require start.last_key <= second_frame and now - second_frame >= start.pace.warning
   claim second.has_ignored_warning(now) and not second.has_more_to_read(page, now)
 }

@@ -18,13 +18,30 @@ test "a warning that starts late still gets its whole time" {
   expect attention.judge(still(5), start + 24h) == :asking(15s)
 }
 
-test "a key answers the warning, even at its last moment" {
+test "a use ends the warning, even at its last moment" {
   var attention = Attention.new(Pace {}, start)
   expect attention.judge(still(5), start + 23s) == :asking(15s)
-  attention.note_key(start + 38s)
+  attention.note_use(start + 38s)
   expect attention.judge(still(5), start + 38s) == :reading
   expect attention.judge(still(5), start + 60s) == :reading
   expect attention.judge(still(5), start + 61s) == :asking(15s)
+}
+
+test "another key starts the countdown again, even at its last moment" {
+  var attention = Attention.new(Pace {}, start)
+  expect attention.judge(still(5), start + 23s) == :asking(15s)
+  attention.note_presence(start + 38s)
+  expect attention.judge(still(5), start + 38s) == :asking(15s)
+  expect attention.judge(still(5), start + 53s - 1us) == :asking(1us)
+  expect attention.judge(still(5), start + 53s) == :gone
+}
+
+test "another key gives new text no more time to withdraw the warning, and no less" {
+  (delay, verdict) = each((0us, Verdict.reading), (1us, Verdict.asking(14s - 1us)))
+  var attention = Attention.new(Pace {}, start)
+  expect attention.judge(still(5), start + 590s) == :asking(15s)
+  attention.note_presence(start + 599s)
+  expect attention.judge(fresh(5), start + 600s + delay) == verdict
 }
 
 test "new text withdraws the warning, and gets its own allowance" {

@@ -84,6 +84,19 @@ spec fn Host.is_warning(self) -> Bool {
   @stage is :visit(visit) and visit.attention.warned_at is not none
 }
 
+// Whether this key is 2, at a warning that has been up for a second.
+spec fn Host.is_choice_of_new_visit(self, key: tui.Event, now: MonotonicTime) -> Bool {
+  @attention()?.warned_at is some(warned) and now - warned >= 1s and key is :key(:char('2'), :plain)
+}
+
+spec fn Host.is_first_key(self, key: tui.Event, now: MonotonicTime) -> Bool {
+  @stage is not :visit(_) or @is_choice_of_new_visit(key, now)
+}
+
+spec fn Host.is_left_unanswered_by(self, key: tui.Event, now: MonotonicTime) -> Bool {
+  @is_warning() and key is not :key(:char('1'), :plain) and not @is_choice_of_new_visit(key, now)
+}
+
 spec fn Host.has_same_failures(self, earlier: Host) -> Bool {
   @bays.size == earlier.bays.size and every index, bay in @bays {
     bay.repertoire.has_same_failures(earlier.bays[index].repertoire)
@@ -130,12 +143,21 @@ pub fn Host.resize(edit self, size: ScreenSize) {
 // Takes a key from the real keyboard. The one that begins a visit isn't passed on, since it
 // wasn't aimed at the welcome screen.
 pub fn Host.press(edit self, key: tui.Event, now: MonotonicTime) {
-  // Any key ends the warning, and starts the allowance again.
-  claim @stage is :visit(visit)
-    and visit.verdict is :reading
-    and visit.attention.warned_at is none
-    and visit.attention.last_key == now
-    and visit.attention.reading_since == now
+  // A key that doesn't answer the warning starts its countdown again, and changes nothing else.
+  // Every other key leaves no warning up, and starts the allowance again.
+  claim if old @stage is :visit(earlier) and (old self).is_left_unanswered_by(key, now) {
+    @stage is :visit(visit)
+      and identical(visit.instance, earlier.instance)
+      and visit.verdict == :asking(@pace.warning)
+      and visit.attention.differs_only_by_key(earlier.attention, now)
+  } else {
+    @stage is :visit(visit)
+      and visit.verdict is :reading
+      and visit.attention.warned_at is none
+      and visit.attention.last_key == now
+      and visit.attention.last_use == now
+      and visit.attention.reading_since == now
+  }
 
   claim before Instance.press(_, _, typist, sent) { typist == :visitor and sent == key }
 
@@ -151,24 +173,26 @@ pub fn Host.press(edit self, key: tui.Event, now: MonotonicTime) {
 
   // A first key gets a copy that nobody has typed into. If one is at the welcome screen of the
   // exhibit on show, it's that one, so the visitor waits for no program to start.
-  claim if old @stage is not :visit(_) {
+  claim if (old self).is_first_key(key, now) {
     @stage is :visit(visit) and visit.instance.is_untouched and visit.instance.exit is none
   }
 
-  claim if old @stage is not :visit(_)
+  claim if (old self).is_first_key(key, now)
       and (old @bays).get(old @current) is some(bay)
       and bay.standby.welcoming_copy(now) is some(id) {
     @visitor_copy() == id and Processes.start never called
   }
 
-  // The only key that ends a visit is Enter, on the last screen of a program that has ended.
+  // The only keys that end a visit are 2 at the warning, and Enter on the last screen of a program
+  // that has ended.
   claim if old @stage is :visit(visit) and @visitor_copy() != visit.instance.id {
-    visit.instance.exit is not none and visit.verdict is :reading and key is :key(:enter, _)
+    (old self).is_choice_of_new_visit(key, now)
+      or (visit.instance.exit is not none and visit.verdict is :reading and key is :key(:enter, _))
   }
 
   match edit @stage {
     :welcome(_) | :tour(_) => @begin_visit(now)
-    :visit(visit) if visit.is_restart(key) => @begin_visit(now)
+    :visit(visit) if visit.is_restart(key, now) => @begin_visit(now)
     :visit(visit) => visit.press(edit @processes, key, now)
   }
 }
@@ -356,7 +380,13 @@ fn visit_picture(visit: Visit, title: Str, size: ScreenSize) -> Picture {
 // The warning hides the whole screen, since whoever sees it may be the next visitor.
 fn warning_card(size: ScreenSize, time_left: Duration) -> tui.Frame {
   seconds = time_left.micros().ceil_div(1s.micros()).with_noun("second", "seconds")
-  message = "Press any key to carry on.\nOtherwise this exhibit starts afresh in {seconds}."
+  message = """
+    Press 1 to carry on with your own visit.
+    Press 2 to start a new visit.
+
+    Otherwise this exhibit starts afresh in {seconds}.
+    """
+
   view.card(size, "Are you still there?", message)
 }
 

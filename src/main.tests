@@ -331,25 +331,31 @@ test "someone who arrives at the warning and presses Space sees nothing of the l
   })
 }
 
-test "any key answers the warning, and isn't typed into the exhibit" {
-  key = each("q", "\r", "\t", "\u{3}", "\u{1b}", "\u{1b}[99~")
+test "only 1 brings the session back, and no key at the warning is typed into the exhibit" {
+  key = each("q", "\r", "\t", "\u{3}", "\u{1b}", "\u{1b}[99~", "\u{1b}1", "\u{1b}2")
   with_signed_guestbook([:read_to_end], host => {
     for _ in 0..2 {
       pass(37s)
       expect screen(host).contains(warning)
       host.type_text(key)
       pass(200ms)
+      expect screen(host).contains("15 seconds") and not screen(host).contains("Ada")
+      host.type_text("1")
+      pass(moment)
       expect screen(host).contains("Hello Ada") and Exec.stdin_of(0) == "Ada"
     }
   })
 }
 
-test "a key that's still arriving as the warning ends answers it" {
+test "a key that's still arriving as the warning ends starts its countdown again" {
   with_signed_guestbook([:read_to_end], host => {
     pass(37.8s)
     host.type_text("\u{1b}[1")
     pass(800ms)
     host.type_text("5~")
+    pass(moment)
+    expect screen(host).contains("15 seconds")
+    host.type_text("1")
     pass(moment)
     expect screen(host).contains("Hello Ada")
   })
@@ -385,13 +391,20 @@ test "a disk that stalls just as a warning is due doesn't use it up" {
   })
 }
 
-test "a key answers the warning while the disk is stalled" {
+test "a key at the warning counts while the disk is stalled" {
   with_stalling_disk(25s, host => {
     pass(30s)
     expect screen(host).contains("13 seconds")
-    host.type_text(each(" ", "\u{1b}"))
+    key = each("1", " ", "\u{1b}")
+    host.type_text(key)
     pass(30s)
     free_disk(host)
+    pass(200ms)
+    if key != "1" {
+      expect screen(host).contains("15 seconds")
+      host.type_text("1")
+    }
+
     pass(1s)
     expect screen(host).words().list() == ["Welcome", "to", "brine", "brine"]
   })
@@ -405,6 +418,17 @@ test "a long page that comes by itself gets its own allowance" {
     expect screen(host).contains("salt")
     pass(300ms)
     expect screen(host).contains(warning)
+  })
+}
+
+test "new text withdraws a warning that a key has left up, but old text doesn't" {
+  with_signed_guestbook([:sleep(45s), :stdout(" salt"), :read_to_end], host => {
+    pass(35s)
+    host.type_text("q")
+    pass(9.9s)
+    expect screen(host).contains(warning) and not has_shown_ada_again(host)
+    pass(300ms)
+    expect screen(host).contains("salt")
   })
 }
 
@@ -471,6 +495,135 @@ test "Enter restarts a program that has ended, without what was typed meanwhile"
     host.type_text(" Lovelace\rBo")
     pass(1s)
     expect Exec.stdin_of(1) == "Bo" and not screen(host).contains("Ada")
+  })
+}
+
+const lamp_room = """
+  \{
+    "reading": \{"base_seconds": 1, "words_per_minute": 6000, "warning_seconds": 3},
+    "exhibits": [\{"name": "The lamp room", "command": ["tally"], "welcome": "Your name:"}]
+  }
+  """
+
+fn sign_in(name: Str, number: Int) -> List<ScriptStep> {
+  [:read_until("{name}\r"), :stdout("( No. {number} ) {name} is on shift.\r\nYour name: ")]
+}
+
+fn tally(steps: List<ScriptStep>) -> Script {
+  prompt: List<ScriptStep> = [:stdout("Your name: ")]
+  Script { steps: prompt + steps }
+}
+
+// Ada signs in, and the scene begins as the warning appears. It's also given her last screen.
+fn at_lamp_room_warning(has_ended: Bool = false, scene: fn(HostProcess, Str)) {
+  rest: List<ScriptStep> = if has_ended {
+    [:read_until("\u{4}")]
+  } else {
+    sign_in("Bo", 2) + [:read_to_end]
+  }
+
+  with_gallery_file(lamp_room, [("tally", tally(sign_in("Ada", 1) + rest))], host => {
+    Exec.register("tally", tally(sign_in("Bo", 1) + [:read_to_end]))
+    host.type_text(if has_ended { " Ada\r\u{4}" } else { " Ada\r" })
+    pass(500ms)
+    last_screen = screen(host)
+    expect last_screen.contains("Ada is on shift")
+    while not screen(host).contains(warning) { pass(10ms) }
+    scene(host, last_screen)
+  })
+}
+
+// Types the keys after this delay, and lets the host draw.
+fn type_after(host: HostProcess, delay: Duration, keys: Str) {
+  pass(delay)
+  host.type_text(keys)
+  pass(moment)
+}
+
+// Whether Ada has been drawn since the warning first was.
+fn has_shown_ada_again(host: HostProcess) -> Bool {
+  (_, some(later)) = host.terminal_output().cut_text(warning) else panic("a warning was drawn")
+  later.contains("Ada")
+}
+
+fn expect_new_visit(host: HostProcess) {
+  expect screen(host).words().list() == ["Your", "name:", "The", "lamp", "room"]
+  type_after(host, 100ms, "Bo\r")
+  pass(100ms)
+  expect screen(host).contains("( No. 1 ) Bo") and Exec.stdin_of(1) == "Bo\r"
+  expect not has_shown_ada_again(host)
+}
+
+test "the warning offers two answers, each on a line of its own" {
+  at_lamp_room_warning(scene: (host, _) => {
+    shown = screen(host)
+    expect shown.lines().map(line => line.trim()).filter(line => line != "") == [
+      "Are you still there?",
+      "Press 1 to carry on with your own visit.",
+      "Press 2 to start a new visit.",
+      "Otherwise this exhibit starts afresh in 3 seconds.",
+      "The lamp room",
+    ]
+  })
+}
+
+test "1 carries on with the visit, and its allowance starts again" {
+  at_lamp_room_warning(scene: (host, last_screen) => {
+    type_after(host, each(300ms, 1.5s), "1")
+    pass(1s)
+    expect screen(host) == last_screen
+    host.type_text("Bo\r")
+    pass(100ms)
+    expect screen(host).contains("( No. 2 ) Bo") and Exec.stdin_of(0) == "Ada\rBo\r"
+  })
+}
+
+test "2 ends the visit, and begins a new one at once" {
+  at_lamp_room_warning(scene: (host, _) => {
+    type_after(host, 1.5s, "2")
+    expect_new_visit(host)
+    expect Exec.signals.has(:kill) and Exec.stdin_of(0) == "Ada\r"
+  })
+}
+
+test "other keys start the countdown again, and then it runs out" {
+  at_lamp_room_warning(scene: (host, _) => {
+    type_after(host, 2s, " Cecil\r")
+    expect screen(host).contains("3 seconds")
+    pass(2.9s)
+    expect screen(host).contains("1 second.") and Exec.signals == []
+    pass(200ms)
+    expect screen(host).contains("Press any key to begin") and not has_shown_ada_again(host)
+  })
+}
+
+test "other keys leave the session as it was" {
+  at_lamp_room_warning(scene: (host, last_screen) => {
+    type_after(host, 2s, " Cecil\r")
+    type_after(host, 2s, "1")
+    expect screen(host) == last_screen and Exec.stdin_of(0) == "Ada\r"
+  })
+}
+
+test "2 is like any other key for a second from when the warning appears" {
+  at_lamp_room_warning(scene: (host, last_screen) => {
+    early = each(300ms, 900ms)
+    type_after(host, early, "2")
+    expect screen(host).contains(warning)
+    answer = each("1", "2")
+    type_after(host, 1.1s - early - moment, answer)
+    if answer == "1" { expect screen(host) == last_screen } else { expect_new_visit(host) }
+  })
+}
+
+test "the warning asks the same once the program has ended" {
+  at_lamp_room_warning(has_ended: true, scene: (host, last_screen) => {
+    type_after(host, 1.5s, "\r")
+    expect screen(host).contains(warning)
+    answer = each("1", "2")
+    type_after(host, 100ms, answer)
+    if answer == "2" { return expect_new_visit(host) }
+    expect screen(host) == last_screen and last_screen.contains("Press Enter to start again")
   })
 }
 

@@ -4,6 +4,9 @@ import ./attention { Attention, Pace, Page, Verdict }
 import ./instances { Instance, Processes, Report }
 import ./reading { SeenText }
 
+// A key that comes sooner than this after the warning appears was aimed at the exhibit.
+const reaction_time = 1s
+
 pub type Visit {
   pub readonly instance: Instance,
   pub readonly verdict: Verdict = :reading,
@@ -20,22 +23,41 @@ pub fn Visit.new(take instance: Instance, pace: Pace, now: MonotonicTime) -> Vis
   Visit { instance, attention: Attention.new(pace, now), seen: SeenText.new() }
 }
 
-// A key that answers the warning isn't passed on, since it wasn't aimed at the exhibit.
+// No key at the warning is passed on. Only 1 brings the session back, since any other may be the
+// next visitor's.
 pub fn Visit.press(edit self, edit processes: Processes, key: tui.Event, now: MonotonicTime) {
-  claim @verdict is :reading and @attention.last_key == now and @attention.warned_at is none
+  claim @attention.last_key == now
+  claim if old @verdict is :reading or key is :key(:char('1'), :plain) {
+    @verdict is :reading and @attention.last_use == now and @attention.warned_at is none
+  } else {
+    // The screen and what counts as new on it stay the same, so the key can't withdraw the warning.
+    identical(@instance, old @instance) and identical(@seen, old @seen)
+  }
 
-  if @verdict is :reading { @instance.press(edit processes, :visitor, key) }
+  if @verdict is :reading {
+    @instance.press(edit processes, :visitor, key)
+  } else if key is not :key(:char('1'), :plain) {
+    @attention.note_presence(now)
+    @verdict = :asking(@attention.pace.warning)
+    return
+  }
+
   @verdict = :reading
-  @attention.note_key(now)
+  @attention.note_use(now)
   @seen = SeenText.new()
 }
 
 pub fn Visit.has_program_ended(self) -> Bool { @instance.exit is not none }
 
-// Only Enter restarts a program that has ended. If any key did, the rest of a name that was being
-// typed as it crashed would go into the new copy.
-pub fn Visit.is_restart(self, key: tui.Event) -> Bool {
-  @has_program_ended() and @verdict is :reading and key is :key(:enter, _)
+// Whether this key asks for a new visit.
+pub fn Visit.is_restart(self, key: tui.Event, now: MonotonicTime) -> Bool {
+  if @attention.warned_at is some(warned) {
+    return key is :key(:char('2'), :plain) and now - warned >= reaction_time
+  }
+
+  // Only Enter restarts a program that has ended. If any key did, the rest of a name that was being
+  // typed as it crashed would go into the new copy.
+  @has_program_ended() and key is :key(:enter, _)
 }
 
 // What the next `judge` will find on the screen. It's for claims.

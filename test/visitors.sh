@@ -88,16 +88,31 @@ flow TCOOFF
 sleep 9
 flow TCOON
 wait_for shows 'Are you still there?'
-press Space
+press 1
 wait_for shows 'signed Di'
+
+echo 'Someone else arrives at the warning, and starts a new visit.'
+daemon=$(cat daemon)
+wait_for shows 'Are you still there?'
+press Space
+check not shows Di
+sleep 1.5
+press 2
+wait_for shows Welcome
+check not shows 'Press any key to begin'
+wait_for not is_running "$daemon"
+wait_for not is_saved Di
+press Gus Enter
+wait_for shows 'signed Gus'
+check not shows Di
 
 echo 'A killed host takes its copies with it, and the next one clears their files.'
 kill -KILL "$host"
 wait_for not is_running "$(cat daemon)"
-check is_saved Di
+check is_saved Gus
 start_host gallery.json
 wait_for shows Welcome
-check not is_saved Di
+check not is_saved Gus
 
 echo 'SIGTERM leaves nothing behind.'
 sign Ed
