@@ -11,6 +11,16 @@ test "removing a home takes its files, and leaves the other homes" {
   expect not io.exists(first.path) and io.exists("{second.path}/guestbook")
 }
 
+test "a home with a read-only folder is removed" {
+  var homes = Homes.open("work")
+  home = homes.create(1)
+  io.make_folders("{home.path}/saved")
+  io.save("{home.path}/saved/guestbook", "Ada")
+  file_details.chmod("{home.path}/saved", 0o555)
+  homes.remove(1)
+  expect not io.exists(home.path)
+}
+
 test "a start clears what a power cut left, and nothing else" {
   for path in ["work/docent-homes/old-1/guestbook", "work/notes"] { Fs.files[path] = [] }
   _homes = Homes.open("work")

@@ -8,10 +8,11 @@ terminal() { tmux -f /dev/null -S "./socket$starts" "$@"; }
 starts=0
 trap 'terminal kill-server 2> /dev/null || true' EXIT
 
-# start_host GALLERY [COLUMNS ROWS]: sets $host to its process ID.
+# start_host GALLERY [COLUMNS ROWS]: sets $host to its process ID. Any $launcher starts it.
 start_host() {
   starts=$((starts + 1))
-  terminal new-session -d -x "${2:-80}" -y "${3:-24}" "exec '$PROGRAM' $1 --work work 2>> log"
+  terminal new-session -d -x "${2:-80}" -y "${3:-24}" \
+    "exec ${launcher:-} '$PROGRAM' $1 --work work 2>> log"
   host=$(terminal display-message -p '#{pane_pid}')
 }
 
