@@ -73,3 +73,81 @@ test "once any mishaps are over, homes can be made, and are still this host's" (
   homes.remove(mishaps.size)
   expect not io.exists(home.path)
 }
+
+// The owner's three bits of a mode, and the others.
+data Mode { owner: OctalDigit, is_sticky: Bool, others: OctalDigit }
+type OctalDigit = Int where 0 <= it <= 7
+
+fn Mode.bits(self) -> Int {
+  (if @is_sticky { 0o1000 } else { 0 }) + @owner * 0o100 + @others * 0o11
+}
+
+type Item = folder(Mode) | file(Mode) | link_to_folder | link_to_file | link_to_home | hard_link
+
+// Each item goes in the newest folder, or in the one that's that many before it.
+type Items = List<(Item, u8)> where it.size <= 12
+
+fn fill(home: Home, home_mode: Mode, items: Items, other_home: Home) {
+  var folders: List<(Path, Mode)> = [(home.path, home_mode)]
+  for index, (item, back) in items {
+    path: Path = "{folders[folders.size - 1 - back % folders.size].0}/{index}"
+    match item {
+      :folder(mode) => {
+        io.make_folders(path)
+        folders.push((path, mode))
+      }
+      :file(mode) => {
+        io.save(path, "Ada")
+        file_details.chmod(path, mode.bits())
+      }
+      :link_to_folder => file_details.make_symlink("/here/outside", path)
+      :link_to_file => file_details.make_symlink("/here/outside/inner/artwork", path)
+      :link_to_home => file_details.make_symlink(system.any_path(other_home.absolute_path), path)
+      :hard_link => file_details.make_hard_link("outside/inner/artwork", path)
+    }
+  }
+
+  for (path, mode) in reverse folders { file_details.chmod(path, mode.bits()) }
+}
+
+fn mode_of(path: Path) -> Int? { file_details.metadata(path, false)?.mode }
+
+fn make_outside() {
+  Fs.files["outside/inner/artwork"] = copy "salt".bytes
+  file_details.chmod("outside/inner/artwork", 0o444)
+  file_details.chmod("outside/inner", 0o555)
+  file_details.chmod("outside", 0o555)
+}
+
+fn is_outside_unchanged() -> Bool {
+  mode_of("outside") == 0o555
+    and mode_of("outside/inner") == 0o555
+    and mode_of("outside/inner/artwork") == 0o444
+    and io.read_text("outside/inner/artwork") == "salt"
+}
+
+test "a home goes whatever is in it, and nothing outside it changes" (mode: Mode, items: Items) {
+  make_outside()
+  var homes = Homes.open("work")
+  (home, other) = (homes.create(1), homes.create(2))
+  file_details.chmod(other.path, 0o500)
+  fill(home, mode, items, other)
+
+  homes.remove(1)
+  expect not io.exists(home.path) and Log.line never called
+  expect is_outside_unchanged() and mode_of(other.path) == 0o500
+}
+
+fn leave_homes(mode: Mode, items: Items) {
+  var homes = Homes.open("work")
+  fill(homes.create(1), mode, items, homes.create(2))
+}
+
+test "so do the homes that an earlier run left" (mode: Mode, items: Items) {
+  make_outside()
+  leave_homes(mode, items)
+
+  _homes = Homes.open("work")
+  expect io.list_names("work/docent-homes") == [] and Log.line never called
+  expect is_outside_unchanged()
+}
