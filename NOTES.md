@@ -30,6 +30,8 @@
 4. A visitor's first key gives them a copy that nobody has typed into, at once.
 5. A terminal that has been left always goes back to its tours.
 6. A tour that keeps crashing or losing its place is retired, and a tour that works never is.
+7. A copy's home is removed, whatever permissions the exhibit has put on it or in it. Removing a
+   home changes nothing outside it.
 
 ## Other rules
 - The key that begins a visit isn't passed to the exhibit. Keys that follow it, or that follow an
@@ -58,4 +60,5 @@
 - Time that's spent waiting for a stalled terminal counts toward no allowance, warning or tour.
   Any other stall of the host, such as a slow disk's, counts as a tenth of a second at most.
 - The homes are in `docent-homes` in the work folder, which is emptied at each start, and made again
-  if it's removed. A home that can't be removed is logged, and never used again.
+  if it's removed. A home that Docent's user has no power to remove is logged, and never used
+  again. So is one with a disk or a folder mounted in it, which is left alone.

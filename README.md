@@ -62,9 +62,9 @@ session to whoever is there.
 | `retire_after` | How many crashes or lost places in a row retire a tour. |
 
 Each copy sees an xterm that's one row shorter than the real terminal. It gets a new, empty folder
-as its working folder, `HOME` and `TMPDIR`. That folder is removed with the copy, and every process
-that the copy started is killed. This isn't a sandbox: an exhibit that saves what visitors type
-somewhere else can still show it to the next one.
+as its working folder, `HOME` and `TMPDIR`. That folder is removed with the copy, even if the copy
+has made it read-only, and every process that the copy started is killed. This isn't a sandbox: an
+exhibit that saves what visitors type somewhere else can still show it to the next one.
 
 Of Docent's own variables, a copy gets only `PATH`, the language settings and `TZ`. To give it
 another, as for sound, write `"command": ["env", "NAME=value", "./exhibit"]`. All its copies then
@@ -107,6 +107,9 @@ The numbers are those of the rules in NOTES.md.
    its program ended, other than cleanly after the last key, and loses its place only if the text
    that it waits for is overdue. Turning a tour's steps into keys and waits is only tested.
 
+Rule 7, that a home goes whatever its permissions and nothing outside it changes, is only tested.
+Mounts in a home are tested only on a simulated disk.
+
 The proofs are about the host's decisions, given the times and the output that it's handed. Those
 times leave out waits for the terminal, so on a slow one everything takes longer. The event loop,
 the clock and drawing the chosen picture are tested, as is cleaning up after a signal.
@@ -114,4 +117,4 @@ It isn't proved that the host never panics. That time doesn't run backward in a 
 run time.
 
 The scripts in test/ try the built program on a real terminal, for which they need tmux, bash,
-flock and Python.
+flock and Python, and as root, setpriv.

@@ -151,3 +151,62 @@ test "so do the homes that an earlier run left" (mode: Mode, items: Items) {
   expect io.list_names("work/docent-homes") == [] and Log.line never called
   expect is_outside_unchanged()
 }
+
+test "a folder that's mounted in a home is left as it is, and the rest goes" {
+  var homes = Homes.open("work")
+  home = homes.create(1)
+  mounted = "{home.path}/mounted"
+  Fs.files["{mounted}/inner/artwork"] = []
+  Fs.files["{home.path}/saved/guestbook"] = []
+  Fs.mount(mounted)
+  mode = each(0o555, 0o000)
+  for name in ["mounted/inner", "saved"] { file_details.chmod(inside(home, name), 0o555) }
+  file_details.chmod(inside(home, "mounted"), mode)
+
+  homes.remove(1)
+  expect io.list_names(home.path) == ["mounted"] and Log.line.calls.size == 1
+  expect mode_of(inside(home, "mounted")) == mode
+  file_details.chmod(inside(home, "mounted"), 0o555)
+  expect mode_of(inside(home, "mounted/inner")) == 0o555 and Fs.files.has("{mounted}/inner/artwork")
+}
+
+// The fake disk has no such mounts, so this gives the answer that Linux would.
+test "a mount from the home's own disk isn't unlocked either" {
+  var homes = Homes.open("work")
+  home = homes.create(1)
+  Fs.files["{home.path}/mounted/inner/artwork"] = []
+  for name in ["mounted/inner", "mounted"] { file_details.chmod(inside(home, name), 0o555) }
+
+  FileControl.remove_folder_in.answer_next(:failed(:busy))
+  unlock_folders(home.path)
+  for name in ["mounted/inner", "mounted"] { expect mode_of(inside(home, name)) == 0o555 }
+}
+
+fn inside(home: Home, names: Str) -> Path { home.path.inside(names) else panic("it's below") }
+
+test "a link in a home's place is removed if it can be, and what it leads to doesn't change" {
+  make_outside()
+  var homes = Homes.open("work")
+  home = homes.create(1)
+  io.remove(home.path)
+  if each(true, false) {
+    file_details.make_symlink("/here/outside", home.path)
+  } else {
+    file_details.make_hard_link("outside/inner/artwork", home.path)
+  }
+
+  can_remove = each(true, false)
+  if not can_remove { file_details.chmod("work/docent-homes", 0o500) }
+  homes.remove(1)
+  expect io.list_names("work/docent-homes").is_empty() == can_remove and is_outside_unchanged()
+}
+
+test "a home that can't be removed is logged, and the next has another name" {
+  var homes = Homes.open("work")
+  home = homes.create(1)
+  Fs.files["{home.path}/guestbook"] = []
+  Fs.denied = ["{home.path}/guestbook"]
+  homes.remove(1)
+  expect Log.line.calls.size == 1 and io.exists(home.path)
+  expect io.list_names(homes.create(2).path) == []
+}

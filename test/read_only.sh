@@ -62,9 +62,25 @@ sign Bo
 kill -KILL "$host"
 wait_for not is_running "$host"
 check test -d "$home"
+
+echo 'So does one whose paths are longer than Linux allows, with names that are not UTF-8.'
+python3 - <<'END'
+import os
+os.chdir("work/docent-homes")
+for _ in range(500):
+    os.mkdir(b"level\xff-of-many")
+    os.chdir(b"level\xff-of-many")
+    for name in ["before", "past"]:
+        os.makedirs(name + "/saved")
+        os.chmod(name, 0)
+for _ in range(500):
+    os.chdir("..")
+    os.chmod(b"level\xff-of-many", 0)
+END
 start_host gallery.json
 wait_for shows Welcome
 check not test -e "$home"
+check not test -e work/docent-homes/level*
 
 echo 'It goes at SIGTERM.'
 sign Cy
