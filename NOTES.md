@@ -1,25 +1,9 @@
 # Notes
 
 ## Open questions
-- **May a visitor restart a program that has ended?** We assumed so. Its last screen stays, with
-  the usual allowance and warning, and Enter starts a fresh copy sooner.
-- **What's the allowance of an exhibit that never stops writing new text?** Taken literally it has
-  no end, and the terminal would never be reset. So text that comes more than `follow_seconds`
-  (ten minutes) after the last key no longer restarts the allowance. The warning still comes first.
-- **Should retirement outlast a restart?** It doesn't, so restarting the host is how a mended tour
-  gets another chance.
-- **Is a page new if only its figures have changed?** It isn't, since it can't be told from a clock
-  or a gauge. So slides that turn by themselves, with the same labels and other numbers, share one
-  allowance, and the warning can cover a slide that has only just appeared. Counting them as new
-  would let a clock hold an empty terminal for `follow_seconds`.
-- **Are any terminals on slow serial lines?** Time spent sending to the terminal isn't counted, so a
-  full-screen animation stretches an allowance and a tour's pauses, about 4 times at 115,200 baud
-  and 50 times at 9,600. Counting it would shorten the time to read a page that arrives slowly.
-- **Must the terminal confirm that it has shown the warning?** It needn't. One that freezes without
-  holding up its output, as a hung SSH link does at first, is reset with the warning unseen. Asking
-  it to confirm would keep a session forever on a terminal that never replies.
-- **Should exhibits be sandboxed?** They aren't. One that saves in a fixed place, such as /tmp,
-  can show it to later visitors, and shares it with tours. A sandbox needs more rights or setup.
+- **Is a key that's typed just after 1 or 2 still "at the warning"?** We assumed not, so it reaches
+  the exhibit, like one that's typed just after a first key. If the host is held up, as by a slow
+  disk, and someone presses 1 twice, the second 1 is typed into their session.
 
 ## Rules that must always hold
 1. No scripted key ever reaches a visitor's session.
@@ -34,8 +18,7 @@
    home changes nothing outside it.
 
 ## Other rules
-- The key that begins a visit isn't passed to the exhibit. Keys that follow it, or that follow an
-  answer to the warning, are, even if they arrive before the screen has been drawn.
+- The key that begins a visit isn't passed to the exhibit.
 - With Alt, 1 and 2 don't answer the warning.
 - A key that leaves the warning up doesn't count as the last key for the allowance, for
   `follow_seconds` or for what text is new.

@@ -3,7 +3,7 @@
 Docent looks after an unattended terminal in a gallery. It plays scripted tours of each exhibit
 program on a pseudo-terminal, and keeps another copy of each waiting at its welcome screen. A
 visitor's first key swaps that copy in. When they've had time to read the screen and pressed
-nothing, Docent asks whether they're still there. If nobody answers, it destroys their copy and
+nothing, Docent asks whether they're still there. If no key comes, it destroys their copy and
 goes back to the tours. It runs on Linux.
 
     stet build
@@ -63,12 +63,27 @@ session to whoever is there.
 
 Each copy sees an xterm that's one row shorter than the real terminal. It gets a new, empty folder
 as its working folder, `HOME` and `TMPDIR`. That folder is removed with the copy, even if the copy
-has made it read-only, and every process that the copy started is killed. This isn't a sandbox: an
-exhibit that saves what visitors type somewhere else can still show it to the next one.
+has made it read-only, and every process that the copy started is killed.
 
 Of Docent's own variables, a copy gets only `PATH`, the language settings and `TZ`. To give it
 another, as for sound, write `"command": ["env", "NAME=value", "./exhibit"]`. All its copies then
 share whatever that names.
+
+## Limits
+
+- When a visitor's program ends, its last screen stays, with the usual allowance and warning. Enter
+  on that screen starts a fresh copy sooner.
+- Text that comes more than `follow_seconds` after the last key no longer restarts the allowance, or
+  an exhibit that never stops writing would never be reset. The warning still comes first.
+- A restart forgets which tours were retired, which is how a mended tour gets another chance.
+- A page isn't new if only its figures have changed, since it can't be told from a clock. So slides
+  with the same labels share one allowance, and the warning can cover one that has just appeared.
+- Docent isn't meant for slow lines. Time spent sending to the terminal isn't counted, so a
+  full-screen animation stretches an allowance and a tour's pauses, about 4 times at 115,200 baud.
+- The terminal needn't confirm that it showed the warning. One that freezes without holding up its
+  output, as a hung SSH link does at first, is reset with the warning unseen.
+- Exhibits aren't sandboxed. One that saves what visitors type outside its home, as in /tmp, can
+  show it to later visitors, and shares it with tours.
 
 ## What's proved
 
