@@ -102,7 +102,7 @@ The numbers are those of the rules in NOTES.md.
    after `follow_seconds`.
 3. **Privacy.** A copy's screen takes no other copy's output. A visitor is shown their own copy's
    screen, and no copy's during the warning. No key at the warning is sent to a copy. 1 brings the
-   session back, and no other key does, or changes when new text would. With nobody there, the
+   session back, and no other key does, or gives new text longer to do so. With nobody there, the
    picture reads only a tour's screen, or that of a copy which has been sent no key. The host asks
    for a copy to be killed as it leaves the stage, and for its home to be removed once it's reported
    to have ended. That its processes, files and last picture really go is only tested. So is that it
