@@ -432,6 +432,22 @@ test "new text withdraws a warning that a key has left up, but old text doesn't"
   })
 }
 
+test "a resize at the warning doesn't bring the session back" {
+  (columns, rows) = each((12, 24), (1, 1))
+  with_signed_guestbook([:read_to_end], host => {
+    pass(24s)
+    for (new_columns, new_rows) in [(columns, rows), (80, 24)] {
+      host.resize(new_columns, new_rows)
+      pass(100ms)
+    }
+
+    expect screen(host).contains(warning) and not has_shown_ada_again(host)
+    host.type_text("\r")
+    pass(100ms)
+    expect Exec.stdin_of(0) == "Ada"
+  })
+}
+
 test "slides that a visitor plays again get their allowances again" {
   slides: List<ScriptStep> = [
     :stdout("\u{1b}[5Hhalite"),
