@@ -131,6 +131,11 @@ pub fn Host.receive(edit self) {
 }
 
 pub fn Host.resize(edit self, size: ScreenSize) {
+  // Only its own program changes a hidden screen, so nothing else can pass for new text there.
+  claim if old @stage is :visit(earlier) and (old self).is_warning() {
+    @stage is :visit(visit) and identical(visit, earlier)
+  }
+
   @processes.size = size
   for edit bay in @bays { bay.standby.fit(@processes) }
   match edit @stage {
