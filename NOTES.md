@@ -38,6 +38,7 @@
   digits only count toward the number, so clocks and looping animations don't keep a session.
 - The text that was up at the key is new once more if it goes for a second and then comes back.
 - New text that restarts the allowance also withdraws the warning.
+- A resize during the warning doesn't withdraw it, and reaches the session only if that comes back.
 - Ctrl-C, Ctrl-Z, Ctrl-\ and Ctrl-S are ordinary keys, unless an exhibit turns their meanings on.
 - The mouse isn't used.
 - Time that's spent waiting for a stalled terminal counts toward no allowance, warning or tour.

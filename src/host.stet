@@ -265,7 +265,7 @@ pub fn Host.advance(edit self, now: MonotonicTime) {
       @bays[@current].record(showing.tour, outcome)
       @move_on(now)
     }
-    :visit(visit) => if visit.judge(now) is :gone { @move_on(now) }
+    :visit(visit) => if visit.judge(@processes, now) is :gone { @move_on(now) }
   }
 }
 

@@ -448,6 +448,18 @@ test "a resize at the warning doesn't bring the session back" {
   })
 }
 
+test "a resize at the warning reaches the session as it comes back, by 1 or by new text" {
+  with_signed_guestbook([:sleep(30s), :stdout(" salt"), :read_to_end], host => {
+    pass(24s)
+    host.resize(100, 30)
+    pass(1s)
+    expect Exec.resize(rows: 29, columns: 100).calls.size == 1
+    if each(true, false) { type_after(host, 0s, "1") } else { pass(5.2s) }
+    expect screen(host).contains("Hello Ada")
+    expect Exec.resize(rows: 29, columns: 100).calls.size == 2
+  })
+}
+
 test "slides that a visitor plays again get their allowances again" {
   slides: List<ScriptStep> = [
     :stdout("\u{1b}[5Hhalite"),

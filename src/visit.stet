@@ -36,7 +36,9 @@ pub fn Visit.press(edit self, edit processes: Processes, key: tui.Event, now: Mo
 
   if @verdict is :reading {
     @instance.press(edit processes, :visitor, key)
-  } else if key is not :key(:char('1'), :plain) {
+  } else if key is :key(:char('1'), :plain) {
+    @instance.fit(processes)
+  } else {
     @attention.note_presence(now)
     @verdict = :asking(@attention.pace.warning)
     return
@@ -66,11 +68,13 @@ pub fn Visit.page(self, now: MonotonicTime) -> Page {
   seen.measure(@instance.text(), now)
 }
 
-pub fn Visit.judge(edit self, now: MonotonicTime) -> Verdict {
+pub fn Visit.judge(edit self, processes: Processes, now: MonotonicTime) -> Verdict {
   claim @instance.id == old @instance.id and @verdict == result
   claim if result is :gone { (old @attention).has_ignored_warning(now) }
 
+  was_hidden = @verdict is not :reading
   @verdict = @attention.judge(@seen.measure(@instance.text(), now), now)
+  if was_hidden and @verdict is :reading { @instance.fit(processes) }
   @verdict
 }
 
@@ -78,6 +82,10 @@ pub fn Visit.receive(edit self, edit processes: Processes, report: Report) {
   @instance.receive(edit processes, report)
 }
 
-pub fn Visit.fit(edit self, processes: Processes) { @instance.fit(processes) }
+// A hidden session is fitted only as it comes back. Otherwise its words would be wrapped or drawn
+// again, pass for new text and withdraw the warning.
+pub fn Visit.fit(edit self, processes: Processes) {
+  if @verdict is :reading { @instance.fit(processes) }
+}
 
 pub fn Visit.end(take self, edit processes: Processes) { processes.kill(take @instance) }

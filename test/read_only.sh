@@ -16,7 +16,7 @@ mkdir -p outside/inner
 echo salt > outside/inner/artwork
 chmod 444 outside/inner/artwork
 chmod 555 outside/inner outside
-describe_outside() { ls -dl outside outside/inner; stat -c %a outside/inner/*; cat outside/inner/*; }
+describe_outside() { stat -c '%n %a %Y' outside outside/* outside/inner/*; cat outside/inner/*; }
 describe_outside > before
 
 cat > lock.sh <<'END'
