@@ -1,28 +1,38 @@
 # Notes
 
 ## Open questions
-- **Is a key that's typed just after 1 or 2 still "at the warning"?** We assumed not, so it reaches
-  the exhibit, like one that's typed just after a first key. If the host is held up, as by a slow
-  disk, and someone presses 1 twice, the second 1 is typed into their session.
+- **Is an exhibit ready, in the menu, while its waiting copy has left its welcome screen?** We
+  assumed not, once it's been away for a second, so that nobody trades their session for a program
+  that has yet to start. An exhibit that soon turns to a screen saver then says "(not ready)" for
+  up to `patience_seconds` at a time.
 
 ## Rules that must always hold
 1. No scripted key ever reaches a visitor's session.
-2. A visitor loses a running session only by choosing 2 at the warning, or after the screen's
-   reading allowance and a whole countdown with no key at all.
+2. A visitor loses a running session only by choosing to, at the warning or in the menu, or after
+   the screen's reading allowance and a whole countdown with no key at all.
 3. Nothing that one visitor typed is shown to the next. Once the warning is up, no key but 1 brings
-   the session back, and no key that's pressed at it reaches an exhibit.
+   the session back, and no key that's pressed at it reaches an exhibit. Nor does one that's
+   pressed in the menu, and a session that was finished or left for another is never shown again.
 4. A visitor's first key gives them a copy that nobody has typed into, at once.
-5. A terminal that has been left always goes back to its tours.
+5. A terminal that has been left, even at the menu, always goes back to its tours.
 6. A tour that keeps crashing or losing its place is retired, and a tour that works never is.
 7. A copy's home is removed, whatever permissions the exhibit has put on it or in it. Removing a
    home changes nothing outside it.
 
 ## Other rules
 - The key that begins a visit isn't passed to the exhibit.
-- With Alt, 1 and 2 don't answer the warning.
+- With Alt, 1 and 2 don't answer the warning. With any modifier, the menu key is an ordinary key,
+  and the menu's own keys do nothing.
+- After a key answers the warning or closes the menu, it's dropped until 0.7 seconds pass without
+  it, or another key comes. It still restarts a visit's allowance. But if the allowance is so short
+  that a warning is already up, any such key but 1 only restarts the countdown, because of rule 3.
+- The menu's allowance is for the most words that it has had on the screen since the last key. Only
+  a key restarts it, and only 1 or 2 ends its warning before the reset.
+- A menu that's too long keeps the marked row near its middle. One that's too narrow shortens names,
+  and keeps "(not ready)". On a very short terminal it gives up its help first, and then its heading.
 - A key that leaves the warning up doesn't count as the last key for the allowance, for
   `follow_seconds` or for what text is new.
-- A visitor gets the exhibit that's on show, or the next working one if that isn't ready.
+- A first key gets the exhibit that's on show, or the next working one if that isn't ready.
 - If the waiting copy has been away from its welcome screen for a second, they get a new one.
 - Exhibits take turns, with 3 seconds of welcome screen and then one tour. One that has no tours
   left shows its welcome screen for 20 seconds. One that isn't ready is skipped.
@@ -37,8 +47,10 @@
 - Text is new if, since the last key, the screen hasn't had that word or that many words. Words with
   digits only count toward the number, so clocks and looping animations don't keep a session.
 - The text that was up at the key is new once more if it goes for a second and then comes back.
-- New text that restarts the allowance also withdraws the warning.
-- A resize during the warning doesn't withdraw it, and reaches the session only if that comes back.
+- New text that restarts the allowance also withdraws the warning. Behind the menu or its warning,
+  new text does neither.
+- A resize during the warning doesn't withdraw it. There and in the menu, it reaches the session only
+  if that comes back.
 - Ctrl-C, Ctrl-Z, Ctrl-\ and Ctrl-S are ordinary keys, unless an exhibit turns their meanings on.
 - The mouse isn't used.
 - Time that's spent waiting for a stalled terminal counts toward no allowance, warning or tour.
