@@ -6,6 +6,7 @@ import ./attention { Attention, Pace, is_time_to_read }
 import ./gallery { Gallery }
 import ./instances { Instance, InstanceId, Processes, ScreenSize }
 import ./player { Outcome }
+import ./repeats { Repeats }
 import ./repertoire { Repertoire }
 import ./showing { Showing }
 import ./standby { Standby }
@@ -30,6 +31,7 @@ pub type Host {
   bays: List<Bay>,
   current: Size = 0,
   stage: Stage,
+  repeats: Repeats = Repeats.new(),
 }
   // Every visit is timed by the operator's settings.
   claim if @stage is :visit(visit) { visit.attention.pace == @pace }
@@ -195,12 +197,22 @@ pub fn Host.press(edit self, key: tui.Event, now: MonotonicTime) {
       or (visit.instance.exit is not none and visit.verdict is :reading and key is :key(:enter, _))
   }
 
+  if @repeats.note_key(key, now) {
+    if edit @stage is :visit(visit) { visit.drop_key(@processes, key, now) }
+    return
+  }
+
+  was_hidden = @is_session_hidden()
   match edit @stage {
     :welcome(_) | :tour(_) => @begin_visit(now)
     :visit(visit) if visit.is_restart(key, now) => @begin_visit(now)
     :visit(visit) => visit.press(edit @processes, key, now)
   }
+
+  if was_hidden and not @is_session_hidden() { @repeats.watch(key, now) }
 }
+
+fn Host.is_session_hidden(self) -> Bool { @stage is :visit(visit) and visit.is_hidden() }
 
 fn Host.begin_visit(edit self, now: MonotonicTime) {
   if not @bays[@current].standby.is_ready() { @current = @next_ready_bay() else @current }

@@ -655,6 +655,52 @@ test "the warning asks the same once the program has ended" {
   })
 }
 
+test "1 is dropped while it's repeated, and is typed after a pause" {
+  at_lamp_room_warning(scene: (host, last_screen) => {
+    for delay in [1.5s, 500ms - moment, 500ms - moment] { type_after(host, delay, "1") }
+    pass(1s - moment)
+    expect screen(host) == last_screen and Exec.stdin_of(0) == "Ada\r"
+    type_after(host, 0s, "1")
+    expect Exec.stdin_of(0) == "Ada\r1"
+  })
+}
+
+test "a second 2 isn't typed into the new visit, unless another key came first" {
+  (keys, typed) = each((["2", "2", "B"], "B"), (["2", "B", "2"], "B2"))
+  at_lamp_room_warning(scene: (host, _) => {
+    pass(1.4s)
+    for key in keys { type_after(host, 100ms - moment, key) }
+    expect Exec.stdin_of(1) == typed
+  })
+}
+
+test "a dropped key restarts the allowance" {
+  at_lamp_room_warning(scene: (host, last_screen) => {
+    for _ in 0..5 { type_after(host, 500ms, "1") }
+    pass(1s)
+    expect screen(host) == last_screen and Exec.stdin_of(0) == "Ada\r"
+    pass(200ms)
+    expect screen(host).contains(warning)
+  })
+}
+
+test "a 2 that's held down through the next warning neither answers it nor gets past it" {
+  file = lamp_room.replace(`"base_seconds": 1`, `"base_seconds": 0.1`)
+  with_gallery_file(file, [("tally", tally([:read_to_end]))], host => {
+    host.type_text(" ")
+    pass(1s)
+    for _ in 0..10 { type_after(host, 500ms, "2") }
+    expect screen(host).contains("3 seconds") and Exec.calls.size == 3
+  })
+}
+
+test "a first key that's pressed twice is typed the second time" {
+  with_gallery([exhibit("brine")], [("brine", program("brine"))], host => {
+    for _ in 0..2 { type_after(host, 100ms, "2") }
+    expect Exec.stdin_of(0) == "2"
+  })
+}
+
 table Keys      | bytes: Str {
   letter        | "q"
   one           | "1"

@@ -34,20 +34,38 @@ pub fn Visit.press(edit self, edit processes: Processes, key: tui.Event, now: Mo
     identical(@instance, old @instance) and identical(@seen, old @seen)
   }
 
+  if @verdict is not :reading { return @press_at_warning(processes, key, now) }
+  @instance.press(edit processes, :visitor, key)
+  @restart_allowance(now)
+}
+
+// A dropped key shows that someone is there. It gets past a warning no more than it would
+// otherwise.
+pub fn Visit.drop_key(edit self, processes: Processes, key: tui.Event, now: MonotonicTime) {
   if @verdict is :reading {
-    @instance.press(edit processes, :visitor, key)
-  } else if key is :key(:char('1'), :plain) {
+    @restart_allowance(now)
+  } else {
+    @press_at_warning(processes, key, now)
+  }
+}
+
+fn Visit.press_at_warning(edit self, processes: Processes, key: tui.Event, now: MonotonicTime) {
+  if key is :key(:char('1'), :plain) {
     @instance.fit(processes)
+    @restart_allowance(now)
   } else {
     @attention.note_presence(now)
     @verdict = :asking(@attention.pace.warning)
-    return
   }
+}
 
+fn Visit.restart_allowance(edit self, now: MonotonicTime) {
   @verdict = :reading
   @attention.note_use(now)
   @seen = SeenText.new()
 }
+
+pub fn Visit.is_hidden(self) -> Bool { @verdict is not :reading }
 
 pub fn Visit.has_program_ended(self) -> Bool { @instance.exit is not none }
 
@@ -72,9 +90,9 @@ pub fn Visit.judge(edit self, processes: Processes, now: MonotonicTime) -> Verdi
   claim @instance.id == old @instance.id and @verdict == result
   claim if result is :gone { (old @attention).has_ignored_warning(now) }
 
-  was_hidden = @verdict is not :reading
+  was_hidden = @is_hidden()
   @verdict = @attention.judge(@seen.measure(@instance.text(), now), now)
-  if was_hidden and @verdict is :reading { @instance.fit(processes) }
+  if was_hidden and not @is_hidden() { @instance.fit(processes) }
   @verdict
 }
 
@@ -85,7 +103,7 @@ pub fn Visit.receive(edit self, edit processes: Processes, report: Report) {
 // A hidden session is fitted only as it comes back. Otherwise its words would be wrapped or drawn
 // again, pass for new text and withdraw the warning.
 pub fn Visit.fit(edit self, processes: Processes) {
-  if @verdict is :reading { @instance.fit(processes) }
+  if not @is_hidden() { @instance.fit(processes) }
 }
 
 pub fn Visit.end(take self, edit processes: Processes) { processes.kill(take @instance) }

@@ -1,0 +1,22 @@
+// Catches a key that's pressed twice, or held down, after it has answered the warning or closed the
+// menu. It was aimed at a screen that has gone.
+import extra/tui
+
+const quiet_time = 700ms
+
+data Press { key: tui.Event, time: MonotonicTime }
+
+pub type Repeats { watched: Press? = none }
+
+pub fn Repeats.new() -> Repeats { Repeats {} }
+
+pub fn Repeats.watch(edit self, key: tui.Event, now: MonotonicTime) {
+  @watched = Press { key, time: now }
+}
+
+// Call this for every key. It returns whether to drop it.
+pub fn Repeats.note_key(edit self, key: tui.Event, now: MonotonicTime) -> Bool {
+  is_repeat = @watched is some(last) and last.key == key and now - last.time < quiet_time
+  if is_repeat { @watch(key, now) } else { @watched = none }
+  is_repeat
+}
