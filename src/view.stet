@@ -3,6 +3,8 @@
 import extra/tui { Frame, Run, Style }
 import ./instances { ScreenSize }
 
+pub const heading_style = Style { bold: true, color: :yellow }
+
 // Returns the part of a terminal of this size that's left for an exhibit.
 pub fn exhibit_size(columns: tui.Dimension, rows: tui.Dimension) -> ScreenSize {
   ScreenSize { columns, rows: max(rows - 1, 1) }
@@ -26,10 +28,7 @@ pub fn Picture.frame(self, terminal_size: (Int, Int)) -> Frame {
 
 // Returns a screen with just this text in its middle.
 pub fn card(size: ScreenSize, heading: Str, message: Str) -> Frame {
-  runs = [
-    Run { text: "{heading}\n\n", style: Style { bold: true, color: :yellow } },
-    Run { text: message },
-  ]
+  runs = [Run { text: "{heading}\n\n", style: heading_style }, Run { text: message }]
 
   var rows = tui.wrap(runs, size.columns)
   top = max((size.rows - rows.size) / 2, 0)
