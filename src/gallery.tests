@@ -42,3 +42,21 @@ test "settings that would turn a rule off are refused" {
 }
 
 expect refusal(`{"exhibits": []}`).contains("needs at least one exhibit")
+
+fn with_menu_key(value: Str) -> Text { "\{\"menu_key\": {value}, {with_steps("")[1..]}" }
+
+expect json.decode_strict<Gallery>(with_steps("")).menu_key == :f1
+
+test "each menu key is the key that it's named for" {
+  name = each(MenuKey.all).name
+  menu_key = json.decode_strict<Gallery>(with_menu_key(json.quote(name))).menu_key
+  step = json.decode_strict<Step>("\{\"press\": \"{name}\"}")
+  expect step == :press(tui.Keystroke { key: menu_key.key })
+  expect menu_key.label == name[..1].upper_ascii() + name[1..]
+}
+
+test "any other menu key is refused, with the choices" {
+  message =
+    refusal(with_menu_key(each(`"m"`, `"enter"`, `"f13"`, `"F1"`, `""`, "1", "null", "[]", `{}`)))
+  expect message.contains("f1, f2, f3, f4, f5, f6, f7, f8, f9, f10, f11, f12, home or tab")
+}

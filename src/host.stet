@@ -2,10 +2,12 @@
 // one of its tours, until a visitor presses a key.
 import children { Children }
 import extra/tui
-import ./attention { Attention, Pace, is_time_to_read }
-import ./gallery { Gallery }
+import ./attention { Attention, Pace, WordCount, is_time_to_read }
+import ./gallery { Gallery, MenuKey }
 import ./instances { Instance, InstanceId, Processes, ScreenSize }
+import ./menu { Offer, Row }
 import ./player { Outcome }
+import ./reading
 import ./repeats { Repeats }
 import ./repertoire { Repertoire }
 import ./showing { Showing }
@@ -28,6 +30,7 @@ pub type Host {
   processes: Processes,
   pace: Pace,
   patience: Duration,
+  menu_key: MenuKey,
   bays: List<Bay>,
   current: Size = 0,
   stage: Stage,
@@ -114,7 +117,14 @@ pub fn Host.new(gallery: Gallery, take processes: Processes, now: MonotonicTime)
     repertoire: Repertoire.new(exhibit.tours.size, gallery.retire_after),
   })
 
-  Host { processes, pace: gallery.reading, patience: gallery.patience, bays, stage: :welcome(now) }
+  Host {
+    processes,
+    pace: gallery.reading,
+    patience: gallery.patience,
+    menu_key: gallery.menu_key,
+    bays,
+    stage: :welcome(now),
+  }
 }
 
 // Waits until a program has something for `receive`. Canceling it loses nothing.
@@ -204,9 +214,9 @@ pub fn Host.press(edit self, key: tui.Event, now: MonotonicTime) {
 
   was_hidden = @is_session_hidden()
   match edit @stage {
-    :welcome(_) | :tour(_) => @begin_visit(now)
-    :visit(visit) if visit.is_restart(key, now) => @begin_visit(now)
-    :visit(visit) => visit.press(edit @processes, key, now)
+    :welcome(_) | :tour(_) => @begin_visit(key, now)
+    :visit(visit) if visit.is_restart(key, now) => @begin_visit(key, now)
+    :visit(visit) => visit.press(edit @processes, key, @menu_key, @bays.size, now)
   }
 
   if was_hidden and not @is_session_hidden() { @repeats.watch(key, now) }
@@ -214,10 +224,10 @@ pub fn Host.press(edit self, key: tui.Event, now: MonotonicTime) {
 
 fn Host.is_session_hidden(self) -> Bool { @stage is :visit(visit) and visit.is_hidden() }
 
-fn Host.begin_visit(edit self, now: MonotonicTime) {
+fn Host.begin_visit(edit self, key: tui.Event, now: MonotonicTime) {
   if not @bays[@current].standby.is_ready() { @current = @next_ready_bay() else @current }
   instance = @bays[@current].standby.hand_over(edit @processes, now)
-  @set_stage(:visit(Visit.new(instance, @pace, now)))
+  @set_stage(:visit(Visit.new(instance, @pace, @menu_key.matches(key), now)))
 }
 
 // Does whatever has become due. Call it before each `picture`.
@@ -233,18 +243,23 @@ pub fn Host.advance(edit self, now: MonotonicTime) {
   // That allowance was enough for what's on their screen.
   claim if old @stage is :visit(visit) and @stage is not :visit(_) {
     visit.attention.warned_at is some(warned)
-      and not visit.attention.is_restarted_by(visit.page(now), now)
-      and is_time_to_read(@pace, visit.page(now).words, warned - visit.attention.reading_since)
+      and not visit.attention.is_restarted_by(visit.page((old self).menu_words(), now), now)
+      and is_time_to_read(
+        @pace,
+        visit.page((old self).menu_words(), now).words,
+        warned - visit.attention.reading_since,
+      )
   }
 
   // Once they have ignored it, the visit does end.
   claim if old @stage is :visit(visit) and visit.attention.has_ignored_warning(now) {
-    @stage is :welcome(_) or visit.attention.has_more_to_read(visit.page(now), now)
+    @stage is :welcome(_)
+      or visit.attention.has_more_to_read(visit.page((old self).menu_words(), now), now)
   }
 
   // Until then, the allowance and the warning keep time.
   claim if old @stage is :visit(visit) and @attention() is some(later) {
-    visit.attention.leads_to(later, visit.page(now), now)
+    visit.attention.leads_to(later, visit.page((old self).menu_words(), now), now)
   }
 
   // A tour is played until it has an outcome, and then leaves, so that it's counted only once.
@@ -269,6 +284,7 @@ pub fn Host.advance(edit self, now: MonotonicTime) {
   // Until its copy has shown the welcome screen, a tour has done nothing to be blamed for.
   claim if old @stage is :tour(showing) and showing.is_loading() { @has_same_failures(old self) }
 
+  menu_words = @menu_words()
   for edit bay in @bays { bay.standby.tend(edit @processes, now) }
 
   match edit @stage {
@@ -277,8 +293,15 @@ pub fn Host.advance(edit self, now: MonotonicTime) {
       @bays[@current].record(showing.tour, outcome)
       @move_on(now)
     }
-    :visit(visit) => if visit.judge(@processes, now) is :gone { @move_on(now) }
+    :visit(visit) => if visit.judge(@processes, menu_words, now) is :gone { @move_on(now) }
   }
+}
+
+// A menu behind its warning has no words, or a resize could add some and withdraw the warning.
+fn Host.menu_words(self) -> WordCount {
+  :visit(visit) = @stage else return 0
+  marked = visit.shown_row() else return 0
+  reading.count_words(@menu_frame(marked).text())
 }
 
 // Tours that can't be started are tried less often, so that they don't flood the log.
@@ -371,8 +394,15 @@ pub fn Host.picture(self) -> Picture {
       title: "{title} - demonstration: {standby.exhibit.tours[showing.tour].name}",
       hint: invitation,
     }
-    :visit(visit) => visit_picture(visit, title, @processes.size)
+    :visit(visit) if visit.shown_row() is some(row) => Picture { body: @menu_frame(row), title }
+    :visit(visit) => visit_picture(visit, title, @menu_key, @processes.size)
   }
+}
+
+fn Host.menu_frame(self, marked: Row) -> tui.Frame {
+  offers =
+    @bays.map(bay => Offer { name: bay.standby.exhibit.name, is_ready: bay.standby.is_ready() })
+  menu.frame(@processes.size, @bays[@current].standby.exhibit.name, offers, marked)
 }
 
 fn welcome_picture(standby: Standby, title: Str, size: ScreenSize) -> Picture {
@@ -382,12 +412,13 @@ fn welcome_picture(standby: Standby, title: Str, size: ScreenSize) -> Picture {
   Picture { body: waiting.frame(), title, hint: invitation }
 }
 
-fn visit_picture(visit: Visit, title: Str, size: ScreenSize) -> Picture {
+fn visit_picture(visit: Visit, title: Str, menu_key: MenuKey, size: ScreenSize) -> Picture {
+  restart_hint = if visit.has_program_ended() { "Press Enter to start again.  " } else { "" }
   match visit.verdict {
     :reading => Picture {
       body: visit.instance.frame(),
       title,
-      hint: if visit.has_program_ended() { "Press Enter to start again" } else { "" },
+      hint: "{restart_hint}{menu_key.label}: finish or change exhibit",
     }
     :asking(time_left) => Picture { body: warning_card(size, time_left), title }
     :gone => Picture { body: warning_card(size, 0s), title }

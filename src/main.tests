@@ -38,15 +38,19 @@ fn with_gallery_file(file: Str, programs: [(Str, Script)], scene: fn(HostProcess
 
 fn pass(time: Duration) { _ = tasks.sleep(time) }
 
-fn screen(host: HostProcess) -> Text {
+fn screen(host: HostProcess, columns: tui.Dimension = 80, rows: tui.Dimension = 24) -> Text {
   // The simulated terminal is sent the log at once, where a real one has it held back.
   var drawn = host.terminal_output()
   for line in host.stderr().lines() { drawn = drawn.replace("{line}\n", "") }
 
-  var pane = tui.Pane.new(80, 24, 0)
+  var pane = tui.Pane.new(columns, rows, 0)
   _ = pane.push(drawn)
   pane.frame(0).text()
 }
+
+fn words_on(host: HostProcess) -> Text { screen(host).words().list().join(" ") }
+
+const menu_hint = "F1: finish or change exhibit"
 
 test "exhibits take turns, and a broken one is skipped" {
   programs = [("brine", program("brine")), ("shaft", program("shaft"))]
@@ -221,7 +225,7 @@ test "a key at any point of a tour swaps in the waiting copy, which gets no scri
     pass(delay)
     host.type_text("xAda")
     pass(moment)
-    expect screen(host).words().list() == ["Welcome", "to", "brine", "brine"]
+    expect words_on(host) == "Welcome to brine brine {menu_hint}"
     pass(10s)
     expect Exec.stdin_of(0) == "Ada"
     for other in 1..Exec.calls.size { expect Exec.stdin_of(other).trim_chars("#") == "" }
@@ -238,7 +242,7 @@ test "a first key gets the waiting copy, even while that redraws its welcome scr
   with_gallery([exhibit("brine")], [("brine", Script { steps })], host => {
     pass(delay)
     host.type_text(" ")
-    expect becomes_true(500ms, () => screen(host).words().list() == ["Welcome", "brine"])
+    expect becomes_true(500ms, () => words_on(host) == "Welcome brine {menu_hint}")
     expect Exec.signals == []
   })
 }
@@ -262,7 +266,7 @@ test "a visitor gets the exhibit that's on show, or the next if that's out of or
     pass(delay)
     host.type_text(" ")
     pass(moment)
-    expect screen(host).words().list() == ["Welcome", "to", name, name]
+    expect words_on(host) == "Welcome to {name} {name} {menu_hint}"
   })
 }
 
@@ -406,7 +410,7 @@ test "a key at the warning counts while the disk is stalled" {
     }
 
     pass(1s)
-    expect screen(host).words().list() == ["Welcome", "to", "brine", "brine"]
+    expect words_on(host) == "Welcome to brine brine {menu_hint}"
   })
 }
 
@@ -575,7 +579,7 @@ fn has_shown_ada_again(host: HostProcess) -> Bool {
 }
 
 fn expect_new_visit(host: HostProcess) {
-  expect screen(host).words().list() == ["Your", "name:", "The", "lamp", "room"]
+  expect words_on(host) == "Your name: The lamp room {menu_hint}"
   type_after(host, 100ms, "Bo\r")
   pass(100ms)
   expect screen(host).contains("( No. 1 ) Bo") and Exec.stdin_of(1) == "Bo\r"
@@ -698,6 +702,163 @@ test "a first key that's pressed twice is typed the second time" {
   with_gallery([exhibit("brine")], [("brine", program("brine"))], host => {
     for _ in 0..2 { type_after(host, 100ms, "2") }
     expect Exec.stdin_of(0) == "2"
+  })
+}
+
+const f1 = "\u{1b}OP"
+const up = "\u{1b}[A"
+const down = "\u{1b}[B"
+const escape = "\u{1b}"
+const menu_heading = "Where next?"
+
+const brisk_reading =
+  `"reading": {"base_seconds": 2, "words_per_minute": 6000, "warning_seconds": 3}`
+
+fn with_brisk_gallery(exhibits: [Text], programs: [(Str, Script)], scene: fn(HostProcess)) {
+  with_gallery_file("\{{brisk_reading}, \"exhibits\": [{exhibits.join(",")}]}", programs, scene)
+}
+
+// The menu's rows, as they're shown between its heading and its help.
+fn menu_rows(shown: Str) -> List<Text> {
+  (_, some(below_heading)) = shown.cut_text(menu_heading) else return []
+  lines = below_heading.cut_text("Press Up and Down").0.lines()
+  lines.map(line => copy line.trim()).filter(line => line != "")
+}
+
+fn drawn_since(host: HostProcess, mark: Size) -> Text { copy host.terminal_output()[mark..] }
+
+test "as a first key, the menu key begins a visit with the menu open" {
+  with_gallery([exhibit("brine", [pump_tour])], [("brine", pumps())], host => {
+    type_after(host, each(0s, 3s), f1)
+    expect menu_rows(screen(host))[..2] == ["> Back to brine", "Finish my visit"]
+    type_after(host, 0s, "\rAda")
+    expect words_on(host) == "Welcome to brine brine {menu_hint}" and Exec.stdin_of(0) == "Ada"
+  })
+}
+
+test "the menu hides the session and keeps its keys, and Back or Esc shows it as it was" {
+  has_ended = each(false, true)
+  with_signed_guestbook(if has_ended { [] } else { [:read_to_end] }, host => {
+    pass(1s)
+    last_screen = screen(host)
+    expect last_screen.contains(menu_hint) and last_screen.contains("Press Enter") == has_ended
+    for closing in ["\r", escape, "\r"] {
+      type_after(host, 0s, f1)
+      type_after(host, 0s, "Cecil12{f1}{up}")
+      expect menu_rows(screen(host)) == ["> Back to book", "Finish my visit", "book"]
+      expect not screen(host).contains("Ada") and not screen(host).contains(menu_hint)
+      if closing == escape { host.type_text(down) }
+      for _ in 0..2 { type_after(host, 200ms, closing) }
+      pass(200ms)
+      expect screen(host) == last_screen and Exec.stdin_of(0) == "Ada"
+    }
+  })
+}
+
+test "Back starts the session's allowance again" {
+  with_signed_guestbook([:read_to_end], host => {
+    type_after(host, 20s, f1)
+    type_after(host, 20s, "\r")
+    pass(22.9s)
+    expect screen(host).contains("Hello Ada")
+    pass(200ms)
+    expect screen(host).contains(warning)
+  })
+}
+
+test "the menu key doesn't answer the warning" {
+  at_lamp_room_warning(scene: (host, last_screen) => {
+    type_after(host, 2s, f1)
+    expect screen(host).contains("3 seconds")
+    type_after(host, 2s, "1")
+    expect screen(host) == last_screen
+  })
+}
+
+test "a resize in the menu reaches the session only as it comes back" {
+  with_signed_guestbook([:read_to_end], host => {
+    type_after(host, 1s, f1)
+    host.resize(100, 30)
+    pass(1s)
+    expect Exec.resize(rows: 29, columns: 100).calls.size == 1
+    type_after(host, 0s, "\r")
+    expect Exec.resize(rows: 29, columns: 100).calls.size == 2
+  })
+}
+
+// The menu of `at_chatty_menu` has 33 words.
+const chatty_menu_allowance = 2.33s
+
+// The visitor opens the menu over an exhibit that prints a new word every 0.2 seconds. The scene
+// is given how much had been drawn by then.
+fn at_chatty_menu(scene: fn(HostProcess, Size)) {
+  var steps: List<ScriptStep> = [:read_until("x")]
+  for count in 0..100 {
+    steps.extend([:stdout(" salt{"y".repeat(count)}"), :sleep(200ms)])
+  }
+
+  with_brisk_gallery([exhibit("chat")], [("chat", program("chat", steps))], host => {
+    host.type_text(" x")
+    pass(1.1s)
+    expect screen(host).contains("saltyyyy")
+    opened = host.terminal_output().size
+    host.type_text(f1)
+    scene(host, opened)
+  })
+}
+
+test "a menu that's left gets its own allowance and a warning, whatever the exhibit prints" {
+  at_chatty_menu((host, opened) => {
+    pass(chatty_menu_allowance - moment)
+    expect screen(host).contains(menu_heading)
+    pass(80ms)
+    expect screen(host).contains(warning)
+    type_after(host, 1.45s, f1)
+    pass(2.9s)
+    expect screen(host).contains(warning) and Exec.signals == []
+    pass(200ms)
+    expect screen(host).contains("Press any key to begin")
+    expect not drawn_since(host, opened).contains("salt")
+  })
+}
+
+test "1 at the menu's warning brings back the session, and 2 a new one, both without the menu" {
+  answer = each("1", "2")
+  at_chatty_menu((host, _) => {
+    type_after(host, chatty_menu_allowance + 1.5s, answer)
+    expect screen(host).contains(menu_hint) and screen(host).contains("salt") == (answer == "1")
+  })
+}
+
+test "every key restarts the menu's allowance" {
+  at_chatty_menu((host, _) => {
+    for key in ["q", up, down, f1] { type_after(host, 2s, key) }
+    pass(2.2s)
+    expect screen(host).contains(menu_heading)
+    pass(200ms)
+    expect screen(host).contains(warning)
+  })
+}
+
+test "a resize that would show more of the menu doesn't withdraw its warning" {
+  exhibits = List.filled_by(12, _ => exhibit("brine"))
+  with_brisk_gallery(exhibits, [("brine", program("brine"))], host => {
+    host.resize(80, 3)
+    type_after(host, 100ms, f1)
+    pass(3s)
+    host.resize(80, 24)
+    pass(100ms)
+    expect screen(host).contains("2 seconds")
+    pass(2.1s)
+    expect screen(host).contains("Press any key to begin")
+  })
+}
+
+test "a menu key that isn't one of the choices is refused" {
+  file = "\{\"menu_key\": \"{each("m", "enter")}\", \"exhibits\": [{exhibit("brine")}]}"
+  scenarios.run(main, autostart: false, files: [("gallery.json", file.bytes)], () => {
+    result = run_command("gallery.json --work work")
+    expect result.exit_code == 2 and result.stderr.contains("f11, f12, home or tab")
   })
 }
 

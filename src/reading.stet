@@ -1,6 +1,6 @@
 // Measures the text on a screen, and tells new text from a clock or an animation.
 import unicode
-import ./attention { Page }
+import ./attention { Page, WordCount }
 
 // An exhibit that prints random letters would fill the memory. Forgetting words only makes them
 // count as new again, which gives the visitor more time.
@@ -27,6 +27,8 @@ fn words_in(screen: Str) -> List<Text> {
 
   words
 }
+
+pub fn count_words(screen: Str) -> WordCount { words_in(screen).size }
 
 // What's left of the screen on which the visitor last pressed a key.
 type KeyScreen { last_seen: Map<Text, MonotonicTime>, count: Size, count_last_seen: MonotonicTime }

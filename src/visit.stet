@@ -1,7 +1,9 @@
 // One visitor's session with an exhibit.
 import extra/tui
-import ./attention { Attention, Pace, Page, Verdict }
+import ./attention { Attention, Pace, Page, Verdict, WordCount }
+import ./gallery { MenuKey }
 import ./instances { Instance, Processes, Report }
+import ./menu { Row }
 import ./reading { SeenText }
 
 // A key that comes sooner than this after the warning appears was aimed at the exhibit.
@@ -11,21 +13,34 @@ pub type Visit {
   pub readonly instance: Instance,
   pub readonly verdict: Verdict = :reading,
   pub readonly attention: Attention,
+  // The menu's marked row, for as long as the menu or its warning is up.
+  pub readonly marked: Row?,
   seen: SeenText,
 }
   claim @instance.id.typist == :visitor
   // The verdict decides what's drawn, so a warning is never timed while the exhibit is on show.
   claim (@verdict is :reading) == (@attention.warned_at is none)
 
-pub fn Visit.new(take instance: Instance, pace: Pace, now: MonotonicTime) -> Visit {
+pub fn Visit.new(take instance: Instance, pace: Pace, has_menu: Bool, now: MonotonicTime) -> Visit {
   proved require instance.id.typist == :visitor and instance.is_untouched
 
-  Visit { instance, attention: Attention.new(pace, now), seen: SeenText.new() }
+  Visit {
+    instance,
+    attention: Attention.new(pace, now),
+    marked: if has_menu { :back } else { none },
+    seen: SeenText.new(),
+  }
 }
 
-// No key at the warning is passed on. Only 1 brings the session back, since any other may be the
-// next visitor's.
-pub fn Visit.press(edit self, edit processes: Processes, key: tui.Event, now: MonotonicTime) {
+// No key at the warning or in the menu is passed on, and nor is the menu key.
+pub fn Visit.press(
+  edit self,
+  edit processes: Processes,
+  key: tui.Event,
+  menu_key: MenuKey,
+  exhibit_count: Size,
+  now: MonotonicTime,
+) {
   claim @attention.last_key == now
   claim if old @verdict is :reading or key is :key(:char('1'), :plain) {
     @verdict is :reading and @attention.last_use == now and @attention.warned_at is none
@@ -35,28 +50,44 @@ pub fn Visit.press(edit self, edit processes: Processes, key: tui.Event, now: Mo
   }
 
   if @verdict is not :reading { return @press_at_warning(processes, key, now) }
-  @instance.press(edit processes, :visitor, key)
+  if @marked is some(row) {
+    match key {
+      :key(:up, :plain) => @marked = row.above()
+      :key(:down, :plain) => @marked = row.below(exhibit_count)
+      :key(:enter, :plain) if row is :back => @uncover(processes)
+      :key(:escape, :plain) => @uncover(processes)
+      else => {}
+    }
+  } else if menu_key.matches(key) {
+    @marked = :back
+  } else {
+    @instance.press(edit processes, :visitor, key)
+  }
+
   @restart_allowance(now)
 }
 
 // A dropped key shows that someone is there. It gets past a warning no more than it would
 // otherwise.
 pub fn Visit.drop_key(edit self, processes: Processes, key: tui.Event, now: MonotonicTime) {
-  if @verdict is :reading {
-    @restart_allowance(now)
-  } else {
-    @press_at_warning(processes, key, now)
-  }
+  if @verdict is not :reading { return @press_at_warning(processes, key, now) }
+  @restart_allowance(now)
 }
 
+// Only 1 brings the session back, since any other key may be the next visitor's.
 fn Visit.press_at_warning(edit self, processes: Processes, key: tui.Event, now: MonotonicTime) {
   if key is :key(:char('1'), :plain) {
-    @instance.fit(processes)
+    @uncover(processes)
     @restart_allowance(now)
   } else {
     @attention.note_presence(now)
     @verdict = :asking(@attention.pace.warning)
   }
+}
+
+fn Visit.uncover(edit self, processes: Processes) {
+  @marked = none
+  @instance.fit(processes)
 }
 
 fn Visit.restart_allowance(edit self, now: MonotonicTime) {
@@ -65,7 +96,12 @@ fn Visit.restart_allowance(edit self, now: MonotonicTime) {
   @seen = SeenText.new()
 }
 
-pub fn Visit.is_hidden(self) -> Bool { @verdict is not :reading }
+pub fn Visit.is_hidden(self) -> Bool { @verdict is not :reading or @marked is not none }
+
+// The marked row, if the menu is on screen.
+pub fn Visit.shown_row(self) -> Row? {
+  if @verdict is :reading { @marked } else { none }
+}
 
 pub fn Visit.has_program_ended(self) -> Bool { @instance.exit is not none }
 
@@ -77,21 +113,32 @@ pub fn Visit.is_restart(self, key: tui.Event, now: MonotonicTime) -> Bool {
 
   // Only Enter restarts a program that has ended. If any key did, the rest of a name that was being
   // typed as it crashed would go into the new copy.
-  @has_program_ended() and key is :key(:enter, _)
+  @has_program_ended() and @marked is none and key is :key(:enter, _)
 }
 
 // What the next `judge` will find on the screen. It's for claims.
-pub fn Visit.page(self, now: MonotonicTime) -> Page {
+pub fn Visit.page(self, menu_words: WordCount, now: MonotonicTime) -> Page {
+  if @marked is not none { return menu_page(menu_words) }
   var seen = copy @seen
   seen.measure(@instance.text(), now)
 }
 
-pub fn Visit.judge(edit self, processes: Processes, now: MonotonicTime) -> Verdict {
+// A menu's text is never new, so only a key restarts its allowance.
+fn menu_page(words: WordCount) -> Page { Page { words, has_new_text: false } }
+
+// While the menu or its warning is up, the session's screen doesn't count.
+pub fn Visit.judge(
+  edit self,
+  processes: Processes,
+  menu_words: WordCount,
+  now: MonotonicTime,
+) -> Verdict {
   claim @instance.id == old @instance.id and @verdict == result
   claim if result is :gone { (old @attention).has_ignored_warning(now) }
 
   was_hidden = @is_hidden()
-  @verdict = @attention.judge(@seen.measure(@instance.text(), now), now)
+  page = if @marked is none { @seen.measure(@instance.text(), now) } else { menu_page(menu_words) }
+  @verdict = @attention.judge(page, now)
   if was_hidden and not @is_hidden() { @instance.fit(processes) }
   @verdict
 }
