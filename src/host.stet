@@ -216,7 +216,14 @@ pub fn Host.press(edit self, key: tui.Event, now: MonotonicTime) {
   match edit @stage {
     :welcome(_) | :tour(_) => @begin_visit(key, now)
     :visit(visit) if visit.is_restart(key, now) => @begin_visit(key, now)
-    :visit(visit) => visit.press(edit @processes, key, @menu_key, @bays.size, now)
+    :visit(visit) => match visit.chosen_row(key) {
+      some(:finish) => @move_on(now)
+      some(:exhibit(index)) if @bays[index].standby.can_be_chosen() => {
+        @current = index
+        @begin_visit(key, now)
+      }
+      else => visit.press(edit @processes, key, @menu_key, @bays.size, now)
+    }
   }
 
   if was_hidden and not @is_session_hidden() { @repeats.watch(key, now) }
@@ -400,8 +407,11 @@ pub fn Host.picture(self) -> Picture {
 }
 
 fn Host.menu_frame(self, marked: Row) -> tui.Frame {
-  offers =
-    @bays.map(bay => Offer { name: bay.standby.exhibit.name, is_ready: bay.standby.is_ready() })
+  offers = @bays.map(bay => Offer {
+    name: bay.standby.exhibit.name,
+    is_ready: bay.standby.can_be_chosen(),
+  })
+
   menu.frame(@processes.size, @bays[@current].standby.exhibit.name, offers, marked)
 }
 

@@ -862,6 +862,161 @@ test "a menu key that isn't one of the choices is refused" {
   })
 }
 
+const demo_exhibits = [
+  `{"name": "Down the shaft", "command": ["descent"], "welcome": "Choose a level", "tours": [`
+    + `{"name": "the old sea", "steps": [{"press": "1"}, {"expect": "shallow sea"}, {"pause": 12}]}]}`,
+  `{"name": "The lamp room", "command": ["tally"], "welcome": "Your name:"}`,
+]
+
+// Case 1 of the menu's ticket: Ada interrupts a tour, chooses the lamp room and signs in. The scene
+// is given her screen. Any more exhibits exit as they start.
+fn with_ada_signed_in(more_exhibits: [Text] = [], scene: fn(HostProcess, Str)) {
+  descent: List<ScriptStep> = [
+    :stdout("Choose a level"),
+    :read_until("1"),
+    :stdout("\r\nA shallow sea"),
+    :read_to_end,
+  ]
+  programs = [
+    ("descent", Script { steps: descent }),
+    ("tally", tally(sign_in("Ada", 1) + sign_in("Bo", 2) + [:read_to_end])),
+    ("pump", Script {}),
+  ]
+
+  with_brisk_gallery(demo_exhibits + more_exhibits, programs, host => {
+    Exec.register("tally", tally(sign_in("Bo", 1) + [:read_to_end]))
+    pass(3s)
+    expect screen(host).contains("demonstration: the old sea")
+    type_after(host, 0s, f1)
+    pass(200ms)
+    expect menu_rows(screen(host))[..4]
+      == ["> Back to Down the shaft", "Finish my visit", "Down the shaft", "The lamp room"]
+    type_after(host, 0s, down.repeat(3) + "\r")
+    expect words_on(host) == "Your name: The lamp room {menu_hint}"
+    host.type_text("Ada\r")
+    pass(500ms)
+    last_screen = screen(host)
+    expect last_screen.contains("( No. 1 ) Ada") and Exec.stdin_of(1) == "Ada\r"
+    scene(host, last_screen)
+  })
+}
+
+fn expect_bo_to_be(host: HostProcess, number: Int) {
+  host.type_text("Bo\r")
+  pass(100ms)
+  expect screen(host).contains("( No. {number} ) Bo")
+}
+
+test "a visitor who goes back from the menu carries on with their party" {
+  with_ada_signed_in(scene: (host, last_screen) => {
+    type_after(host, 0s, f1)
+    expect not screen(host).contains("Ada")
+    host.type_text("Cecil{f1}{up}{each("\r", escape)}")
+    pass(200ms)
+    expect screen(host) == last_screen
+    expect_bo_to_be(host, 2)
+    expect Exec.stdin_of(1) == "Ada\rBo\r"
+  })
+}
+
+// Ada's copy is the second to start.
+fn has_adas_home() -> Bool {
+  var has_home = false
+  main_host().edit_disk(disk => has_home = disk.folders.any((path, _) => path.ends_with("-2")))
+  has_home
+}
+
+test "Finish goes back to the tours at once, and a second Enter doesn't undo it" {
+  with_ada_signed_in(scene: (host, _) => {
+    expect has_adas_home()
+    drawn = host.terminal_output().size
+    kills = Exec.signals.size
+    for keys in [f1, down, "\r"] { type_after(host, 0s, keys) }
+    welcome = "Choose a level Down the shaft Press any key to begin"
+    expect words_on(host) == welcome
+    type_after(host, 200ms, "\r")
+    expect words_on(host) == welcome
+    expect Exec.signals.size > kills and not has_adas_home()
+    type_after(host, 1s, "\r")
+    expect words_on(host) == "Choose a level Down the shaft {menu_hint}"
+    expect Exec.stdin_of(1) == "Ada\r" and not drawn_since(host, drawn).contains("Ada")
+  })
+}
+
+test "an exhibit that's chosen starts afresh, and a second Enter isn't typed into it" {
+  choices = each([5], [2, 3])
+  with_ada_signed_in(scene: (host, _) => {
+    drawn = host.terminal_output().size
+    for downs in choices {
+      for keys in [f1, down.repeat(downs), "\r", "\r"] { type_after(host, 100ms, keys) }
+    }
+
+    expect words_on(host) == "Your name: The lamp room {menu_hint}"
+    expect_bo_to_be(host, 1)
+    typed =
+      List.filled_by(Exec.calls.size, index => Exec.stdin_of(index)).filter(keys => keys != "")
+    expect typed == ["Ada\r", "1", "Bo\r"]
+    expect not has_adas_home() and not drawn_since(host, drawn).contains("Ada")
+  })
+}
+
+test "an exhibit can't be chosen for as long as it isn't ready" {
+  pump = `{"name": "The pump", "command": ["pump"], "welcome": "Welcome"}`
+  with_ada_signed_in([pump], (host, last_screen) => {
+    type_after(host, 0s, f1)
+    expect menu_rows(screen(host)).last() == "The pump (not ready)"
+    type_after(host, 0s, down.repeat(4) + "\r")
+    expect menu_rows(screen(host)).last() == "> The pump (not ready)"
+    host.type_text(escape)
+    pass(200ms)
+    expect screen(host) == last_screen
+
+    Exec.register("pump", program("the pump"))
+    type_after(host, 0s, f1)
+    for _ in 0..5 { type_after(host, 1s, down) }
+    expect menu_rows(screen(host)).last() == "> The pump"
+    type_after(host, 0s, "\r")
+    expect words_on(host) == "Welcome to the pump The pump {menu_hint}"
+  })
+}
+
+test "Enter at the menu's warning chooses nothing" {
+  downs = each(1, 2)
+  with_ada_signed_in(scene: (host, last_screen) => {
+    host.type_text(f1 + down.repeat(downs))
+    type_after(host, 4s, "\r")
+    expect screen(host).contains(warning)
+    type_after(host, 0s, "1")
+    expect screen(host) == last_screen
+  })
+}
+
+test "Tab can be the menu key, and the last of 40 exhibits can be chosen on a short terminal" {
+  tabs_tour = `{"name": "tabs", "steps": [{"press": "tab"}, {"pause": 9}]}`
+  names = List.filled_by(40, index => "level{index + 1}")
+  exhibits = names.map(name => exhibit(name, [tabs_tour])).join(",")
+  file = "\{\"menu_key\": \"tab\", {brisk_reading}, \"exhibits\": [{exhibits}]}"
+  with_gallery_file(file, names.map(name => (name[..], program(name))), host => {
+    host.resize(80, 10)
+    pass(4s)
+    expect Exec.stdin_of(40) == "\t" and screen(host, 80, 10).contains("demonstration: tabs")
+    type_after(host, 0s, " {f1}")
+    expect screen(host, 80, 10).contains("Tab: finish or change exhibit") and Exec.stdin_of(0) == f1
+    type_after(host, 100ms, "\t")
+    expect menu_rows(screen(host, 80, 10)).last() == "(more below)"
+    type_after(host, 0s, down.repeat(41))
+    expect menu_rows(screen(host, 80, 10))
+      == ["(more above)", "level37", "level38", "level39", "> level40"]
+
+    host.resize(80, 7)
+    pass(300ms)
+    expect menu_rows(screen(host, 80, 7)) == ["(more above)", "> level40"]
+    type_after(host, 0s, "\rAda")
+    expect screen(host, 80, 7).contains("Welcome to level40")
+    expect Exec.stdin_of(39) == "Ada" and Exec.stdin_of(0) == f1
+  })
+}
+
 table Keys      | bytes: Str {
   letter        | "q"
   one           | "1"

@@ -15,6 +15,8 @@ pub type Standby {
   // When the copy started, or when the next one will.
   start_time: MonotonicTime,
   welcome_last_seen: MonotonicTime? = none,
+  // Whether the last `tend` found that the copy had left its welcome screen.
+  has_moved_on: Bool = false,
   retry_delay: Duration = first_retry_delay,
 }
   claim if @instance is some(waiting) { waiting.id.typist == :visitor and waiting.is_untouched }
@@ -42,6 +44,11 @@ pub fn Standby.new(exhibit: Exhibit, patience: Duration, now: MonotonicTime) -> 
 }
 
 pub fn Standby.is_ready(self) -> Bool { @welcome_last_seen is not none }
+
+// A visitor gives up their session for this copy, so it's not enough that it once was ready.
+pub fn Standby.can_be_chosen(self) -> Bool {
+  @ready_instance() is some(waiting) and waiting.exit is none and not @has_moved_on
+}
 
 pub fn Standby.ready_instance(self) -> read Instance? {
   if @is_ready() and @instance is some(waiting) { waiting } else { none }
@@ -71,6 +78,8 @@ pub fn Standby.tend(edit self, edit processes: Processes, now: MonotonicTime) {
   } else if now - (@welcome_last_seen else @start_time) >= @patience {
     @retry_later(edit processes, "isn't at its welcome screen", now)
   }
+
+  @has_moved_on = @has_left_welcome(now)
 }
 
 // Returns the waiting copy, even if it's still loading. If that has died or moved on from its
@@ -82,9 +91,7 @@ pub fn Standby.hand_over(edit self, edit processes: Processes, now: MonotonicTim
   }
 
   has_died = @instance is some(waiting) and waiting.exit is not none
-  has_moved_on =
-    @welcome_last_seen is some(seen) and now - seen >= longest_blink and not @shows_welcome()
-  if has_died or has_moved_on { @discard(edit processes) }
+  if has_died or @has_left_welcome(now) { @discard(edit processes) }
   @welcome_last_seen = none
   @instance.take() else processes.start(@exhibit.command, :visitor)
 }
@@ -99,6 +106,10 @@ pub fn Standby.fit(edit self, processes: Processes) {
 
 fn Standby.shows_welcome(self) -> Bool {
   @instance is some(waiting) and waiting.text().contains(@exhibit.welcome)
+}
+
+fn Standby.has_left_welcome(self, now: MonotonicTime) -> Bool {
+  @welcome_last_seen is some(seen) and now - seen >= longest_blink and not @shows_welcome()
 }
 
 fn Standby.retry_later(edit self, edit processes: Processes, reason: LogLine, now: MonotonicTime) {

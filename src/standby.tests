@@ -1,5 +1,5 @@
 import clock { FakeRandom }
-import exec { FakeExec, FakeStreams, Script, Scripts }
+import exec { FakeExec, FakeStreams, Script, ScriptStep, Scripts }
 import system { FakeDisk, FakeEnv, FakeLog }
 import tasks
 import ./homes { Homes }
@@ -65,6 +65,27 @@ test "a copy that has left its welcome screen by itself isn't handed over" {
   expect bench.hand_over().id.serial == 2
 }
 
+test "a copy can be chosen only at its welcome screen, though that may blink" {
+  away = each(500ms, 3s)
+  steps: List<ScriptStep> = [
+    :sleep(1s),
+    :stdout("Hello"),
+    :sleep(1s),
+    :stdout("\rAsleep"),
+    :sleep(away),
+    :stdout("\rHello"),
+    :read_to_end,
+  ]
+  var bench = Bench.new(Script { steps }), answers = List<Bool>()
+  for _ in 0..60 {
+    bench.run_for(100ms)
+    answers.push(bench.standby.can_be_chosen())
+  }
+
+  answers.dedup()
+  expect answers == [false, true, false, true].first_items(if away < 1s { 2 } else { 4 })
+}
+
 test "a copy that has only just died isn't handed over" {
   var bench = Bench.new(Script { steps: [:stdout("Hello"), :sleep(5s)], code: 1 })
   bench.run_for(1s)
@@ -72,6 +93,6 @@ test "a copy that has only just died isn't handed over" {
     bench.run_for(1us)
   }
 
-  expect bench.standby.is_ready()
+  expect bench.standby.is_ready() and not bench.standby.can_be_chosen()
   expect bench.hand_over().id.serial == 2
 }

@@ -103,6 +103,11 @@ pub fn Visit.shown_row(self) -> Row? {
   if @verdict is :reading { @marked } else { none }
 }
 
+// The row that this key chooses. It's for the host to end the visit.
+pub fn Visit.chosen_row(self, key: tui.Event) -> Row? {
+  if key is :key(:enter, :plain) { @shown_row() } else { none }
+}
+
 pub fn Visit.has_program_ended(self) -> Bool { @instance.exit is not none }
 
 // Whether this key asks for a new visit.
