@@ -1023,6 +1023,7 @@ table Keys      | bytes: Str {
   two           | "2"
   enter         | "\r"
   escape        | "\u{1b}"
+  menu_key      | f1
   half_a_key    | "\u{1b}[1"
   half_a_string | "\u{1b}]0;Ada"
   half_a_paste  | "\u{1b}[200~Ada"
@@ -1048,7 +1049,9 @@ test "whatever a visitor does last, the terminal is reset for the next" (actions
   set_time_limit(120s)
   with_signed_guestbook([:read_to_end], host => {
     act(host, actions)
-    pass(40s)
+
+    // With "(not ready)", the menu has 30 more words than the guestbook, which take 18 seconds.
+    pass(if actions.has(:press(:menu_key)) { 58s } else { 40s })
     expect screen(host).contains("Press any key to begin")
     shown_before = host.terminal_output().size
     waiting_copy = Exec.calls.size - 1
@@ -1074,5 +1077,135 @@ test "whatever a stranger does at the warning but press 1, they get nothing of t
     pass(2s)
     expect Exec.stdin_of(0) == "Ada"
     expect not host.terminal_output()[shown_to_first..].contains("Ada")
+  })
+}
+
+// A plain model of a visit, from the ticket's words. The menu's rows are Back, Finish and these.
+const model_exhibits = ["brine", "shaft", "missing"]
+
+table Button | bytes: Str {
+  letter     | "q"
+  one        | "1"
+  two        | "2"
+  enter      | "\r"
+  escape     | escape
+  up         | up
+  down       | down
+  menu_key   | f1
+}
+
+type Place = tours | session | menu(row: Int) | warning
+
+type Model {
+  place: Place = :tours,
+  exhibit: Size = 0,
+  // What each visit's copy has been sent.
+  typed: List<Text> = [],
+  dropping: Button? = none,
+}
+
+fn Model.begin_visit(edit self) {
+  @typed.push("")
+  @place = :session
+}
+
+fn Model.press(edit self, button: Button) {
+  if @dropping == button { return }
+  before = @place
+  match (before, button) {
+    (:tours, _) => {
+      @begin_visit()
+      if button is :menu_key { @place = :menu(0) }
+    }
+    (:session, :menu_key) => @place = :menu(0)
+    (:session, _) => @typed[@typed.size - 1].add(button.bytes)
+    (:menu(row), :up) => @place = :menu(max(row - 1, 0))
+    (:menu(row), :down) => @place = :menu(min(row + 1, 4))
+    (:menu(0), :enter) | (:menu(_), :escape) | (:warning, :one) => @place = :session
+    (:menu(1), :enter) => {
+      @place = :tours
+      @exhibit = 1 - @exhibit
+    }
+    (:menu(row), :enter) if row != 4 => {
+      @exhibit = row - 2
+      @begin_visit()
+    }
+    (:warning, :two) => @begin_visit()
+    else => {}
+  }
+
+  has_closed = before is :menu(_) | :warning and @place is :tours | :session
+  @dropping = if has_closed { button } else { none }
+}
+
+fn Model.expect_screen(self, host: HostProcess) {
+  name = model_exhibits[@exhibit]
+  match @place {
+    :tours => expect words_on(host) == "Welcome to {name} {name} Press any key to begin"
+    :session => {
+      secret = if @typed[@typed.size - 1].contains("q") { "Secret " } else { "" }
+      expect words_on(host) == "Welcome to {name} {secret}{name} {menu_hint}"
+    }
+    :menu(row) => {
+      var rows: List<Text> = [
+        "Back to {name}",
+        "Finish my visit",
+        "brine",
+        "shaft",
+        "missing (not ready)",
+      ]
+      rows[row] = "> {rows[row]}"
+      expect menu_rows(screen(host)) == rows and not screen(host).contains("Secret")
+    }
+    :warning => expect screen(host).contains(warning) and not screen(host).contains("Secret")
+  }
+}
+
+type Move = press(Button) | press_twice(Button) | choose(RowNumber) | hesitate | await_warning
+type RowNumber = Int where 0 <= it <= 4
+type Moves = List<Move> where it.size <= 6
+
+fn Move.buttons(self) -> List<Button> {
+  match self {
+    :press(button) => [button]
+    :press_twice(button) => [button, button]
+    :choose(row) => [Button.menu_key] + List.filled(row, Button.down) + [Button.enter]
+    :hesitate | :await_warning => []
+  }
+}
+
+test "the screen, and what each copy is sent, follow a plain model" (moves: Moves) {
+  set_time_limit(120s)
+  steps: List<ScriptStep> = [:read_until("q"), :stdout("Secret")]
+  programs = [("brine", program("brine", steps)), ("shaft", program("shaft", steps))]
+  with_brisk_gallery(model_exhibits.map(name => exhibit(name)), programs, host => {
+    var model = Model {}, idle = 0s
+    for move in [Move.press(:letter), Move.press(:letter)] + moves {
+      for button in move.buttons() {
+        host.type_text(button.bytes)
+        pass(200ms)
+        idle = 200ms
+        model.press(button)
+        model.expect_screen(host)
+      }
+
+      // Each wait counts from the last key. The longer one ends over a second into a warning.
+      wait = match move {
+        :hesitate => 1s
+        :await_warning if model.place is not :warning => 3.6s
+        else => 0s
+      }
+
+      if wait <= idle { continue }
+      pass(wait - idle)
+      idle = wait
+      model.dropping = none
+      if move is :await_warning and model.place is not :tours { model.place = :warning }
+      model.expect_screen(host)
+    }
+
+    sent = List.filled_by(Exec.calls.size, index => Exec.stdin_of(index))
+    expect sent.filter(keys => keys != "").sorted()
+      == model.typed.filter(keys => keys != "").sorted()
   })
 }
