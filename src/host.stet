@@ -38,11 +38,16 @@ pub type Host {
 }
   // Every visit is timed by the operator's settings.
   claim if @stage is :visit(visit) { visit.attention.pace == @pace }
-  claim every pub method { @pace == old @pace }
+  claim every pub method { @pace == old @pace and @menu_key == old @menu_key }
 
   // Only a key or the passing of time can end a visit, or change its allowance or its warning.
   claim every pub method except [press, advance] {
     @visitor_copy() == (old self).visitor_copy() and @attention() == (old self).attention()
+  }
+
+  // Only a key opens or closes a visit's menu, moves its mark, or changes which key is dropped.
+  claim every pub method except [press] {
+    @repeats == old @repeats and (@stage is not :visit(_) or @marked() == (old self).marked())
   }
 
   // Nothing else types into a copy.
@@ -89,13 +94,49 @@ spec fn Host.is_warning(self) -> Bool {
   @stage is :visit(visit) and visit.attention.warned_at is not none
 }
 
+// The menu's marked row, even behind a warning.
+spec fn Host.marked(self) -> Row? {
+  if @stage is :visit(visit) { visit.marked } else { none }
+}
+
+spec fn Host.is_covered(self) -> Bool { @is_warning() or @marked() is not none }
+
+spec fn Host.is_dropped(self, key: tui.Event, now: MonotonicTime) -> Bool {
+  @repeats.is_repeat(key, now)
+}
+
+// The marked row, if this key is Enter and the menu is on screen.
+spec fn Host.entered_row(self, key: tui.Event, now: MonotonicTime) -> Row? {
+  is_enter = key is :key(:enter, :plain) and not @is_dropped(key, now)
+  if is_enter and not @is_warning() { @marked() } else { none }
+}
+
+spec fn Host.chosen_exhibit(self, key: tui.Event, now: MonotonicTime) -> Size? {
+  some(:exhibit(index)) = @entered_row(key, now) else return none
+  if @bays.get(index) is some(bay) and bay.standby.can_be_chosen() { index } else { none }
+}
+
+spec fn Host.is_choice_to_leave(self, key: tui.Event, now: MonotonicTime) -> Bool {
+  @entered_row(key, now) is some(:finish) or @chosen_exhibit(key, now) is not none
+}
+
+// Whether this key is 1 at the warning, or in the menu is Esc, or Enter on "Back to".
+spec fn Host.is_choice_to_go_back(self, key: tui.Event, now: MonotonicTime) -> Bool {
+  if @is_warning() { return key is :key(:char('1'), :plain) }
+  is_escape = key is :key(:escape, :plain) and not @is_dropped(key, now)
+  @marked() is not none and (is_escape or @entered_row(key, now) is some(:back))
+}
+
 // Whether this key is 2, at a warning that has been up for a second.
 spec fn Host.is_choice_of_new_visit(self, key: tui.Event, now: MonotonicTime) -> Bool {
-  @attention()?.warned_at is some(warned) and now - warned >= 1s and key is :key(:char('2'), :plain)
+  @attention()?.warned_at is some(warned)
+    and now - warned >= 1s
+    and key is :key(:char('2'), :plain)
+    and not @is_dropped(key, now)
 }
 
 spec fn Host.is_first_key(self, key: tui.Event, now: MonotonicTime) -> Bool {
-  @stage is not :visit(_) or @is_choice_of_new_visit(key, now)
+  (@stage is not :visit(_) and not @is_dropped(key, now)) or @is_choice_of_new_visit(key, now)
 }
 
 spec fn Host.is_left_unanswered_by(self, key: tui.Event, now: MonotonicTime) -> Bool {
@@ -110,6 +151,7 @@ spec fn Host.has_same_failures(self, earlier: Host) -> Bool {
 
 pub fn Host.new(gallery: Gallery, take processes: Processes, now: MonotonicTime) -> Host {
   claim result.pace == gallery.reading and result.patience == gallery.patience
+  claim result.menu_key == gallery.menu_key and result.repeats.watched is none
   claim every bay in result.bays { bay.repertoire.retire_after == gallery.retire_after }
 
   bays = gallery.exhibits.map(exhibit => Bay {
@@ -144,7 +186,7 @@ pub fn Host.receive(edit self) {
 
 pub fn Host.resize(edit self, size: ScreenSize) {
   // Only its own program changes a hidden screen, so nothing else can pass for new text there.
-  claim if old @stage is :visit(earlier) and (old self).is_warning() {
+  claim if old @stage is :visit(earlier) and (old self).is_covered() {
     @stage is :visit(visit) and identical(visit, earlier)
   }
 
@@ -161,12 +203,18 @@ pub fn Host.resize(edit self, size: ScreenSize) {
 // wasn't aimed at the welcome screen.
 pub fn Host.press(edit self, key: tui.Event, now: MonotonicTime) {
   // A key that doesn't answer the warning starts its countdown again, and changes nothing else.
-  // Every other key leaves no warning up, and starts the allowance again.
+  // Every other key leaves no warning up, and starts the allowance again, unless it finishes the
+  // visit or is dropped outside one.
   claim if old @stage is :visit(earlier) and (old self).is_left_unanswered_by(key, now) {
     @stage is :visit(visit)
       and identical(visit.instance, earlier.instance)
       and visit.verdict == :asking(@pace.warning)
       and visit.attention.differs_only_by_key(earlier.attention, now)
+      and visit.marked == earlier.marked
+  } else if (old self).entered_row(key, now) is some(:finish) {
+    @stage is :welcome(_)
+  } else if old @stage is not :visit(_) and (old self).is_dropped(key, now) {
+    identical(@stage, old @stage)
   } else {
     @stage is :visit(visit)
       and visit.verdict is :reading
@@ -188,6 +236,71 @@ pub fn Host.press(edit self, key: tui.Event, now: MonotonicTime) {
       and visit.instance.is_untouched
   }
 
+  // No exhibit gets a key that's pressed in the menu, the menu key itself, or a dropped key.
+  claim if (old self).is_covered()
+      or key == :key(@menu_key.key, :plain)
+      or (old self).is_dropped(key, now) {
+    Instance.press never called
+  }
+
+  // A running session gets every other key.
+  claim if old @stage is :visit(visit)
+      and visit.instance.exit is none
+      and not (old self).is_covered()
+      and key != :key(@menu_key.key, :plain)
+      and not (old self).is_dropped(key, now) {
+    Instance.press called
+  }
+
+  // The menu key opens the menu at its first row, as a first key or over a session.
+  claim if not (old self).is_covered() and not (old self).is_dropped(key, now) {
+    @marked() == if key == :key(@menu_key.key, :plain) { some(Row.back) } else { none }
+  }
+
+  // Only going back, or giving up the session, takes the menu or the warning away.
+  claim if (old self).is_covered() {
+    is_answer = (old self).is_choice_to_go_back(key, now)
+      or (old self).is_choice_to_leave(key, now)
+      or (old self).is_choice_of_new_visit(key, now)
+    @is_covered() != is_answer
+  }
+
+  // Only Up and Down move the mark.
+  claim if (old self).marked() is some(earlier) and @marked() is some(later) and later != earlier {
+    (key is :key(:up, :plain) and later == earlier.above())
+      or (key is :key(:down, :plain) and later == earlier.below(@bays.size))
+  }
+
+  // A session that's finished or left for another is killed. All that can follow it on the stage is
+  // a welcome screen, or an untouched copy of the exhibit that was chosen.
+  claim if (old self).is_choice_to_leave(key, now) {
+    (old self).visitor_copy() is some(id) and Children<InstanceId>.stop(key: id) called
+  }
+
+  claim if (old self).chosen_exhibit(key, now) is some(index) {
+    @current == index
+      and @stage is :visit(visit)
+      and visit.instance.is_untouched
+      and visit.instance.exit is none
+  }
+
+  claim if (old self).chosen_exhibit(key, now) is some(index)
+      and (old @bays).get(index) is some(bay)
+      and bay.standby.welcoming_copy(now) is some(id) {
+    @visitor_copy() == id and Processes.start never called
+  }
+
+  // The key that takes the menu or the warning away is dropped from then on, until a pause or
+  // another key. No other key is, and a dropped one changes nobody's copy.
+  claim @repeats.watched
+    == if (old self).is_dropped(key, now) or ((old self).is_covered() and not @is_covered()) {
+      some(repeats.Press { key, time: now })
+    } else {
+      none
+    }
+
+  claim if (old self).is_dropped(key, now) { @visitor_copy() == (old self).visitor_copy() }
+
   // A first key gets a copy that nobody has typed into. If one is at the welcome screen of the
   // exhibit on show, it's that one, so the visitor waits for no program to start.
   claim if (old self).is_first_key(key, now) {
@@ -200,11 +313,14 @@ pub fn Host.press(edit self, key: tui.Event, now: MonotonicTime) {
     @visitor_copy() == id and Processes.start never called
   }
 
-  // The only keys that end a visit are 2 at the warning, and Enter on the last screen of a program
-  // that has ended.
+  // The only keys that end a visit are 2 at the warning, and Enter on "Finish my visit", on an
+  // exhibit that's ready, or on the last screen of a program that has ended.
   claim if old @stage is :visit(visit) and @visitor_copy() != visit.instance.id {
     (old self).is_choice_of_new_visit(key, now)
-      or (visit.instance.exit is not none and visit.verdict is :reading and key is :key(:enter, _))
+      or (old self).is_choice_to_leave(key, now)
+      or (visit.instance.exit is not none
+        and not (old self).is_covered()
+        and key is :key(:enter, _))
   }
 
   if @repeats.note_key(key, now) {
@@ -267,6 +383,18 @@ pub fn Host.advance(edit self, now: MonotonicTime) {
   // Until then, the allowance and the warning keep time.
   claim if old @stage is :visit(visit) and @attention() is some(later) {
     visit.attention.leads_to(later, visit.page((old self).menu_words(), now), now)
+  }
+
+  // Whatever a program writes behind the menu, the menu's allowance isn't restarted. Its warning
+  // stays up, and ends the visit on time.
+  claim if old @stage is :visit(visit) and visit.marked is not none {
+    if visit.attention.has_ignored_warning(now) {
+      @stage is :welcome(_)
+    } else {
+      @attention() is some(later)
+        and later.reading_since == visit.attention.reading_since
+        and (visit.attention.warned_at is none or later == visit.attention)
+    }
   }
 
   // A tour is played until it has an outcome, and then leaves, so that it's counted only once.
@@ -373,19 +501,24 @@ fn Host.next_ready_bay(self) -> Size? {
 
 pub fn Host.picture(self) -> Picture {
   // With nobody there, the only screens that are read are a tour's and an untouched copy's. In a
-  // visit, only the visitor's own is, and not even that during the warning.
+  // visit, only the visitor's own is, and not even that behind the menu or the warning.
   claim before Instance.frame(shown) {
     match @stage {
       :welcome(_) => shown.is_untouched
       :tour(showing) => shown.is_untouched or shown.id == showing.instance.id
-      :visit(visit) => shown.id == visit.instance.id and visit.attention.warned_at is none
+      :visit(visit) => shown.id == visit.instance.id and not @is_covered()
     }
   }
 
-  // A visitor sees their copy, or the warning for as long as that is being timed.
+  // A visitor sees their copy, the menu with its mark, or the warning for as long as that is being
+  // timed.
   claim if @stage is :visit(visit) {
-    if visit.attention.warned_at is none {
+    if not @is_covered() {
       last Instance.frame returned frame and identical(result.body, frame)
+    } else if not @is_warning() {
+      last menu.frame(marked: row) returned frame
+        and visit.marked == row
+        and identical(result.body, frame)
     } else {
       last warning_card returned card and identical(result.body, card)
     }

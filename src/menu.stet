@@ -25,6 +25,8 @@ pub fn Row.position(self) -> Int {
 }
 
 pub fn Row.above(self) -> Row {
+  claim result.position() == max(@position() - 1, 0)
+
   match self {
     :back | :finish => :back
     :exhibit(0) => :finish
@@ -33,6 +35,10 @@ pub fn Row.above(self) -> Row {
 }
 
 pub fn Row.below(self, exhibit_count: Size) -> Row {
+  claim if exhibit_count > 0 and @position() < 2 + exhibit_count {
+    result.position() == min(@position() + 1, 1 + exhibit_count)
+  }
+
   match self {
     :back => :finish
     :finish => :exhibit(0)

@@ -4,9 +4,13 @@ import extra/tui
 
 const quiet_time = 700ms
 
-data Press { key: tui.Event, time: MonotonicTime }
+pub data Press { key: tui.Event, time: MonotonicTime }
 
-pub type Repeats { watched: Press? = none }
+pub type Repeats { pub readonly watched: Press? = none }
+
+pub spec fn Repeats.is_repeat(self, key: tui.Event, now: MonotonicTime) -> Bool {
+  @watched is some(last) and last.key == key and now - last.time < 0.7s
+}
 
 pub fn Repeats.new() -> Repeats { Repeats {} }
 
@@ -16,6 +20,8 @@ pub fn Repeats.watch(edit self, key: tui.Event, now: MonotonicTime) {
 
 // Call this for every key. It returns whether to drop it.
 pub fn Repeats.note_key(edit self, key: tui.Event, now: MonotonicTime) -> Bool {
+  claim result == (old self).is_repeat(key, now)
+
   is_repeat = @watched is some(last) and last.key == key and now - last.time < quiet_time
   if is_repeat { @watch(key, now) } else { @watched = none }
   is_repeat

@@ -20,6 +20,7 @@ pub type Standby {
   retry_delay: Duration = first_retry_delay,
 }
   claim if @instance is some(waiting) { waiting.id.typist == :visitor and waiting.is_untouched }
+  claim if @instance is none { @welcome_last_seen is none }
   // A copy that's given up on is killed.
   claim every pub method except [hand_over] {
     if (old self).waiting_copy() is some(id) and @waiting_copy() != id {
@@ -47,6 +48,10 @@ pub fn Standby.is_ready(self) -> Bool { @welcome_last_seen is not none }
 
 // A visitor gives up their session for this copy, so it's not enough that it once was ready.
 pub fn Standby.can_be_chosen(self) -> Bool {
+  claim if result {
+    @is_ready() and @instance is some(waiting) and waiting.exit is none
+  }
+
   @ready_instance() is some(waiting) and waiting.exit is none and not @has_moved_on
 }
 
@@ -58,8 +63,11 @@ pub fn Standby.ready_instance(self) -> read Instance? {
 pub fn Standby.tend(edit self, edit processes: Processes, now: MonotonicTime) {
   // A running copy that shows its welcome screen is kept, and is ready from then on.
   claim if old @instance is some(waiting) and waiting.exit is none and (old self).shows_welcome() {
-    @waiting_copy() == waiting.id and @welcome_last_seen == now
+    @waiting_copy() == waiting.id and @welcome_last_seen == now and @can_be_chosen()
   }
+
+  // The menu offers no copy that a visitor would have to wait for.
+  claim if @can_be_chosen() { @welcoming_copy(now) is not none }
 
   waiting = @instance else {
     if now >= @start_time {

@@ -76,6 +76,8 @@ pub fn Visit.drop_key(edit self, processes: Processes, key: tui.Event, now: Mono
 
 // Only 1 brings the session back, since any other key may be the next visitor's.
 fn Visit.press_at_warning(edit self, processes: Processes, key: tui.Event, now: MonotonicTime) {
+  proved require @verdict is not :reading
+
   if key is :key(:char('1'), :plain) {
     @uncover(processes)
     @restart_allowance(now)
