@@ -53,8 +53,9 @@
   if that comes back.
 - Ctrl-C, Ctrl-Z, Ctrl-\ and Ctrl-S are ordinary keys, unless an exhibit turns their meanings on.
 - The mouse isn't used.
-- Time that's spent waiting for a stalled terminal counts toward no allowance, warning or tour.
-  Any other stall of the host, such as a slow disk's, counts as a tenth of a second at most.
+- Time that's spent waiting for a stalled terminal counts toward no allowance, warning or tour, nor
+  toward a dropped key's 0.7 seconds. Any other stall of the host, such as a slow disk's, counts as
+  a tenth of a second at most.
 - The homes are in `docent-homes` in the work folder, which is emptied at each start, and made again
   if it's removed. A home that Docent's user has no power to remove is logged, and never used
   again. So is one with a disk or a folder mounted in it, which is left alone.

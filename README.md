@@ -4,7 +4,7 @@ Docent looks after an unattended terminal in a gallery. It plays scripted tours 
 program on a pseudo-terminal, and keeps another copy of each waiting at its welcome screen. A
 visitor's first key swaps that copy in. When they've had time to read the screen and pressed
 nothing, Docent asks whether they're still there. If no key comes, it destroys their copy and
-goes back to the tours. It runs on Linux.
+goes back to the tours. A menu lets them finish sooner, or choose an exhibit. It runs on Linux.
 
     stet build
     tmp/main demo/gallery.json --work tmp/work 2>> docent.log
@@ -25,7 +25,32 @@ Docent can't tell two people apart, so the warning hides the session and asks wh
 
 None of these keys reaches an exhibit. A session is in plain view until the warning comes, and
 whoever presses 1 is believed. New text from the exhibit withdraws the warning, and so shows the
-session to whoever is there.
+session to whoever is there, unless the warning is the menu's.
+
+## The menu
+
+While a session is on screen, the bar says "F1: finish or change exhibit". That key opens the menu,
+and never reaches the session. As a first key, it begins a visit with the menu open. It doesn't
+answer the warning, and in a tour's steps it's an ordinary key.
+
+The menu hides the session, whose program keeps running. Up and Down move the ">", Enter chooses the
+marked row, and Esc goes back. Other keys do nothing, and none reaches an exhibit. A long list
+scrolls.
+
+| Row | What it does |
+|-|-|
+| Back to … | Shows the session again, and starts its allowance again. |
+| Finish my visit | Destroys the session, and goes back to the tours at once. |
+| An exhibit | Destroys the session, and gives an untouched copy of that exhibit at once, even if it's the current one. One that says "(not ready)" can't be chosen, and the menu stays. |
+
+The menu has a reading allowance for its own words, which only a key restarts. The usual warning
+follows, and there 1 brings the session back with the menu closed. Nothing that the hidden program
+writes shows the session or puts off the reset. Until that warning comes, whoever is at the menu can
+go back to the session.
+
+After a key answers the warning or closes the menu, that key is dropped until 0.7 seconds pass
+without it, or another is pressed. So a second Enter doesn't undo "Finish my visit". A dropped key
+reaches no exhibit and begins no visit, but still restarts a visit's allowance.
 
 ## The gallery file
 
@@ -42,7 +67,8 @@ session to whoever is there.
   }],
   "reading": {"words_per_minute": 100, "base_seconds": 20, "warning_seconds": 15, "follow_seconds": 600},
   "patience_seconds": 10,
-  "retire_after": 3
+  "retire_after": 3,
+  "menu_key": "f1"
 }
 ```
 
@@ -60,6 +86,7 @@ session to whoever is there.
 | `follow_seconds` | How long after a key new text still restarts the allowance. |
 | `patience_seconds` | How long to wait for a `welcome` or an `expect`. |
 | `retire_after` | How many crashes or lost places in a row retire a tour. |
+| `menu_key` | The key that opens the menu: `f1` to `f12`, `home` or `tab`. Choose one that no exhibit needs. |
 
 Each copy sees an xterm that's one row shorter than the real terminal. It gets a new, empty folder
 as its working folder, `HOME` and `TMPDIR`. That folder is removed with the copy, even if the copy
@@ -92,30 +119,39 @@ The numbers are those of the rules in NOTES.md.
 1. **Scripted keys.** A tour's keys are sent only to a copy that was started for a tour, and a
    visitor is never given such a copy. A visitor's copy gets only keys that the keyboard's reader
    returned. Turning the terminal's bytes into keys is only tested.
-2. **Resets.** While the host runs, a visitor loses their copy in only three ways: by pressing 2
-   once the warning has been up for a second, by pressing Enter on the last screen of a program that
+2. **Resets.** While the host runs, a visitor loses their copy in only four ways: by pressing 2
+   once the warning has been up for a second, by pressing Enter in the menu on "Finish my visit" or
+   on an exhibit that has a running copy, by pressing Enter on the last screen of a program that
    has ended, or after a whole countdown with no key, in a warning that began after the allowance
-   for their screen. The host chooses to show the warning for all of that time. Every key that's
-   read restarts the allowance, or the countdown if it leaves the warning up. Counting the words,
-   noticing new text and what the warning says are only tested. A page gets only what's left of the
-   current allowance if it doesn't count as new, as when only its numbers differ, or if it comes
-   after `follow_seconds`.
+   for their screen or menu. The host chooses to show the warning for all of that time. Every key
+   that's read in a visit and doesn't finish it restarts the allowance, or the countdown if it
+   leaves the warning up. The menu opens at "Back to", and only Up and Down move its mark. Counting
+   the words, noticing new text, what the warning and the menu say, and drawing the mark on the
+   right row are only tested. A page gets only what's left of the current allowance if it doesn't
+   count as new, as when only its numbers differ, or if it comes after `follow_seconds`.
 3. **Privacy.** A copy's screen takes no other copy's output. A visitor is shown their own copy's
-   screen, and no copy's during the warning. No key at the warning is sent to a copy. 1 brings the
-   session back, and no other key does, or gives new text longer to do so. With nobody there, the
-   picture reads only a tour's screen, or that of a copy which has been sent no key. The host asks
-   for a copy to be killed as it leaves the stage, and for its home to be removed once it's reported
-   to have ended. That its processes, files and last picture really go is only tested. So is that it
-   can't dump core, and which variables it gets.
+   screen, and no copy's during the warning or the menu. No key that's pressed at either is sent to
+   a copy, and nor is the menu key. At the warning, 1 brings the session back, and no other key
+   does, or gives new text longer to do so. "Finish my visit" leads to a welcome screen, and
+   choosing an exhibit to a copy that has been sent no key. With nobody there, the picture reads
+   only a tour's screen, or that of a copy which has been sent no key. The host asks for a copy to
+   be killed as it leaves the stage, and for its home to be removed once it's reported to have
+   ended. That its processes, files and last picture really go is only tested. So is that it can't
+   dump core, and which variables it gets.
 4. **The first key.** It always begins a visit, with a copy that has been sent no key, and so does 2
    once the warning has been up for a second. If the exhibit on show has one running that was at its
-   welcome screen in the last second, it's that one, and the key starts no program. Starting one in
-   time, and how soon it's drawn, are only tested.
+   welcome screen in the last second, it's that one, and the key starts no program. The same goes for
+   an exhibit that's chosen in the menu. Starting one in time, and how soon it's drawn, are only
+   tested. The exception is a dropped key, which begins no visit and reaches no copy. A key is
+   dropped exactly when it repeats, within 0.7 seconds, the one that has just answered the warning,
+   closed the menu or been dropped.
 5. **Going back to the tours.** The warning begins at the first frame after the allowance, and the
    visit ends at the first frame after the countdown. Apart from a key, only two things put that
    off: new text within `follow_seconds` of the last key, and a screen with more words than the
-   allowance was for. That frames keep coming, and that tours follow the welcome screen, are only
-   tested.
+   allowance was for. With the menu open, new text neither restarts the allowance nor shows the
+   session, and nothing but a key puts off the reset once the warning is up. That the menu's
+   allowance counts only its own words, that frames keep coming, and that tours follow the welcome
+   screen, are only tested.
 6. **Retirement.** A retired tour is never begun. A tour's count of failures rises by one when it
    crashes or loses its place, and is cleared when it finishes. Nothing else changes it, including
    a visitor, another tour or a copy that never got to its welcome screen. A tour crashes only if
