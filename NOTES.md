@@ -29,7 +29,7 @@
 - The menu's allowance is for the most words that it has had on the screen since the last key. Only
   a key restarts it, and only 1 or 2 ends its warning before the reset.
 - A menu that's too long keeps the marked row near its middle. One that's too narrow shortens names,
-  and keeps "(not ready)". On a very short terminal it gives up its help first, and then its heading.
+  and keeps "(not ready)". On a very short terminal it loses its help first, and then its heading.
 - A key that leaves the warning up doesn't count as the last key for the allowance, for
   `follow_seconds` or for what text is new.
 - A first key gets the exhibit that's on show, or the next working one if that isn't ready.
@@ -49,8 +49,8 @@
 - The text that was up at the key is new once more if it goes for a second and then comes back.
 - New text that restarts the allowance also withdraws the warning. Behind the menu or its warning,
   new text does neither.
-- A resize during the warning doesn't withdraw it. There and in the menu, it reaches the session only
-  if that comes back.
+- A resize during the warning doesn't withdraw it. There and in the menu, it reaches the session
+  only if that comes back.
 - Ctrl-C, Ctrl-Z, Ctrl-\ and Ctrl-S are ordinary keys, unless an exhibit turns their meanings on.
 - The mouse isn't used.
 - Time that's spent waiting for a stalled terminal counts toward no allowance, warning or tour, nor

@@ -138,13 +138,13 @@ The numbers are those of the rules in NOTES.md.
    be killed as it leaves the stage, and for its home to be removed once it's reported to have
    ended. That its processes, files and last picture really go is only tested. So is that it can't
    dump core, and which variables it gets.
-4. **The first key.** It always begins a visit, with a copy that has been sent no key, and so does 2
-   once the warning has been up for a second. If the exhibit on show has one running that was at its
-   welcome screen in the last second, it's that one, and the key starts no program. The same goes for
-   an exhibit that's chosen in the menu. Starting one in time, and how soon it's drawn, are only
-   tested. The exception is a dropped key, which begins no visit and reaches no copy. A key is
-   dropped exactly when it repeats, within 0.7 seconds, the one that has just answered the warning,
-   closed the menu or been dropped.
+4. **The first key.** Unless it's dropped, it always begins a visit, with a copy that has been sent
+   no key, and so does 2 once the warning has been up for a second. If the exhibit on show, or one
+   that's chosen in the menu, has a copy running that was at its welcome screen in the last second,
+   it's that one, and the key starts no program. Starting one in time, and how soon it's drawn, are
+   only tested. A dropped key begins no visit and reaches no copy. A key is dropped exactly when it
+   repeats, within 0.7 seconds, the key that has just answered the warning, closed the menu or been
+   dropped.
 5. **Going back to the tours.** The warning begins at the first frame after the allowance, and the
    visit ends at the first frame after the countdown. Apart from a key, only two things put that
    off: new text within `follow_seconds` of the last key, and a screen with more words than the

@@ -864,7 +864,8 @@ test "a menu key that isn't one of the choices is refused" {
 
 const demo_exhibits = [
   `{"name": "Down the shaft", "command": ["descent"], "welcome": "Choose a level", "tours": [`
-    + `{"name": "the old sea", "steps": [{"press": "1"}, {"expect": "shallow sea"}, {"pause": 12}]}]}`,
+    + `{"name": "the old sea", `
+    + `"steps": [{"press": "1"}, {"expect": "shallow sea"}, {"pause": 12}]}]}`,
   `{"name": "The lamp room", "command": ["tally"], "welcome": "Your name:"}`,
 ]
 
