@@ -1,10 +1,7 @@
 # Notes
 
 ## Open questions
-- **Is an exhibit ready, in the menu, while its waiting copy has left its welcome screen?** We
-  assumed not, once it's been away for a second, so that nobody trades their session for a program
-  that has yet to start. An exhibit that soon turns to a screen saver then says "(not ready)" for
-  up to `patience_seconds` at a time.
+None.
 
 ## Rules that must always hold
 1. No scripted key ever reaches a visitor's session.
@@ -18,9 +15,15 @@
 6. A tour that keeps crashing or losing its place is retired, and a tour that works never is.
 7. A copy's home is removed, whatever permissions the exhibit has put on it or in it. Removing a
    home changes nothing outside it.
+8. A first character that's kept reaches only that visitor's own copy, just once, and ahead of their
+   later keys. Only an exhibit with `keep_first_key` is sent the key that begins a visit.
 
 ## Other rules
-- The key that begins a visit isn't passed to the exhibit.
+- For `keep_first_key`, a visible character is a letter, a mark, a number, punctuation or a symbol.
+  No kind of space is one, nor is a character that Unicode leaves unseen, unassigned or private.
+- The 2 that begins a new visit at the warning is never kept, because of rule 3.
+- A waiting copy that has been at its welcome screen in the last second isn't loading, so a first
+  character is kept while that screen blinks or is redrawn.
 - With Alt, 1 and 2 don't answer the warning. With any modifier, the menu key is an ordinary key,
   and the menu's own keys do nothing.
 - After a key answers the warning or closes the menu, it's dropped until 0.7 seconds pass without
