@@ -102,6 +102,10 @@ share whatever that names.
   on that screen starts a fresh copy sooner.
 - Text that comes more than `follow_seconds` after the last key no longer restarts the allowance, or
   an exhibit that never stops writing would never be reset. The warning still comes first.
+- An exhibit says "(not ready)" in the menu once its waiting copy has left its welcome screen for a
+  second, so turn off an exhibit's own screen saver. This can outlast `patience_seconds`, since the
+  wait before each new copy doubles, up to a minute. With the default of 10 and a saver that starts
+  after 5 seconds, the gaps grow to 17 seconds within a minute and a half.
 - A restart forgets which tours were retired, which is how a mended tour gets another chance.
 - A page isn't new if only its figures have changed, since it can't be told from a clock. So slides
   with the same labels share one allowance, and the warning can cover one that has just appeared.

@@ -86,6 +86,22 @@ test "a copy can be chosen only at its welcome screen, though that may blink" {
   expect answers == [false, true, false, true].first_items(if away < 1s { 2 } else { 4 })
 }
 
+test "a screen saver keeps an exhibit off the menu for longer and longer" {
+  var bench =
+    Bench.new(Script { steps: [:stdout("Hello"), :sleep(5s), :stdout("\rAsleep"), :read_to_end] })
+  var gap_seconds = List<Int>(), last_offered = Clock.monotonic()
+  end = Clock.monotonic() + 90s
+  while Clock.monotonic() < end {
+    bench.run_for(100ms)
+    if not bench.standby.can_be_chosen() { continue }
+    gap = Clock.monotonic() - last_offered
+    if gap >= 1s { gap_seconds.push(gap.seconds()) }
+    last_offered = Clock.monotonic()
+  }
+
+  expect gap_seconds == [10, 11, 13, 17]
+}
+
 test "a copy that has only just died isn't handed over" {
   var bench = Bench.new(Script { steps: [:stdout("Hello"), :sleep(5s)], code: 1 })
   bench.run_for(1s)
