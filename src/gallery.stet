@@ -53,6 +53,8 @@ pub data Exhibit {
   // Text by which the welcome screen is recognized.
   welcome: Phrase,
   tours: List<Tour> = [],
+  // Whether a visible character that begins a visit is typed into it too.
+  keep_first_key: Bool = false,
 }
 
 pub type CommandWords = List<Text> where it.size > 0, "needs a program to run"

@@ -60,3 +60,15 @@ test "any other menu key is refused, with the choices" {
     refusal(with_menu_key(each(`"m"`, `"enter"`, `"f13"`, `"F1"`, `""`, "1", "null", "[]", `{}`)))
   expect message.contains("f1, f2, f3, f4, f5, f6, f7, f8, f9, f10, f11, f12, home or tab")
 }
+
+fn with_keep_first_key(value: Str) -> Text {
+  with_steps("").replace(`"tours"`, "\"keep_first_key\": {value}, \"tours\"")
+}
+
+expect not json.decode_strict<Gallery>(with_steps("")).exhibits[0].keep_first_key
+
+test "keep_first_key may be true or false" {
+  is_on = each(true, false)
+  gallery = json.decode_strict<Gallery>(with_keep_first_key("{is_on}"))
+  expect gallery.exhibits[0].keep_first_key == is_on
+}

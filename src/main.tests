@@ -21,6 +21,10 @@ fn exhibit(name: Str, tours: [Str] = []) -> Text {
     """
 }
 
+fn with_keep_first_key(entry: Str, value: Str = "true") -> Text {
+  "\{\"keep_first_key\": {value}, {entry[1..]}"
+}
+
 // Starts the host on a terminal, and lets it run for a second.
 fn with_gallery(exhibits: [Text], programs: [(Str, Script)], scene: fn(HostProcess)) {
   with_gallery_file("\{\"exhibits\": [{exhibits.join(",")}]}", programs, scene)
@@ -859,6 +863,15 @@ test "a menu key that isn't one of the choices is refused" {
   scenarios.run(main, autostart: false, files: [("gallery.json", file.bytes)], () => {
     result = run_command("gallery.json --work work")
     expect result.exit_code == 2 and result.stderr.contains("f11, f12, home or tab")
+  })
+}
+
+test "a keep_first_key that isn't true or false is refused" {
+  value = each(`"yes"`, "1", "0", `"true"`, "null", "[]")
+  file = "\{\"exhibits\": [{with_keep_first_key(exhibit("brine"), value)}]}"
+  scenarios.run(main, autostart: false, files: [("gallery.json", file.bytes)], () => {
+    result = run_command("gallery.json --work work")
+    expect result.exit_code == 2 and result.stderr.contains("keep_first_key")
   })
 }
 
