@@ -5,6 +5,7 @@ import extra/tui
 import ./attention { Attention, Pace, WordCount, is_time_to_read }
 import ./gallery { Gallery, MenuKey }
 import ./instances { Instance, InstanceId, Processes, ScreenSize }
+import ./keyboard { is_visible_character }
 import ./menu { Offer, Row }
 import ./player { Outcome }
 import ./reading
@@ -199,8 +200,8 @@ pub fn Host.resize(edit self, size: ScreenSize) {
   }
 }
 
-// Takes a key from the real keyboard. The one that begins a visit isn't passed on, since it
-// wasn't aimed at the welcome screen.
+// Takes a key from the real keyboard. The one that begins a visit isn't passed on, unless it's a
+// visible character and the exhibit on show asks for it.
 pub fn Host.press(edit self, key: tui.Event, now: MonotonicTime) {
   // A key that doesn't answer the warning starts its countdown again, and changes nothing else.
   // Every other key leaves no warning up, and starts the allowance again, unless it finishes the
@@ -330,7 +331,7 @@ pub fn Host.press(edit self, key: tui.Event, now: MonotonicTime) {
 
   was_hidden = @is_session_hidden()
   match edit @stage {
-    :welcome(_) | :tour(_) => @begin_visit(key, now)
+    :welcome(_) | :tour(_) => @press_first_key(key, now)
     :visit(visit) if visit.is_restart(key, now) => @begin_visit(key, now)
     :visit(visit) => match visit.chosen_row(key) {
       some(:finish) => @move_on(now)
@@ -346,6 +347,19 @@ pub fn Host.press(edit self, key: tui.Event, now: MonotonicTime) {
 }
 
 fn Host.is_session_hidden(self) -> Bool { @stage is :visit(visit) and visit.is_hidden() }
+
+// The character was aimed at the exhibit on show, so no other gets it. Nor does a copy that's still
+// loading, which might take it for the answer to anything.
+fn Host.press_first_key(edit self, key: tui.Event, now: MonotonicTime) {
+  on_show = @bays[@current].standby
+  is_kept =
+    on_show.exhibit.keep_first_key and is_visible_character(key) and on_show.has_loaded_copy(now)
+
+  @begin_visit(key, now)
+  if is_kept and edit @stage is :visit(visit) {
+    visit.press(edit @processes, key, @menu_key, @bays.size, now)
+  }
+}
 
 fn Host.begin_visit(edit self, key: tui.Event, now: MonotonicTime) {
   if not @bays[@current].standby.is_ready() { @current = @next_ready_bay() else @current }

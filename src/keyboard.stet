@@ -1,4 +1,5 @@
 // Turns the real terminal's bytes into keys.
+import unicode
 import extra/tui
 
 const max_sequence_bytes = 4096
@@ -25,4 +26,10 @@ pub fn Keyboard.read(edit self, bytes: [u8], now: MonotonicTime) -> List<tui.Eve
   while @parser.next() is some(key) { keys.push(key) }
   if has_timed_out { self = Keyboard.new(now) }
   keys
+}
+
+// Whether this key types something that can be seen, in any alphabet.
+pub fn is_visible_character(key: tui.Event) -> Bool {
+  :key(:char(char), :plain) = key else return false
+  char != ' ' and unicode.is_printable(char) and not unicode.is_default_ignorable(char)
 }

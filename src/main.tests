@@ -30,12 +30,17 @@ fn with_gallery(exhibits: [Text], programs: [(Str, Script)], scene: fn(HostProce
   with_gallery_file("\{\"exhibits\": [{exhibits.join(",")}]}", programs, scene)
 }
 
-fn with_gallery_file(file: Str, programs: [(Str, Script)], scene: fn(HostProcess)) {
+fn with_gallery_file(
+  file: Str,
+  programs: [(Str, Script)],
+  scene: fn(HostProcess),
+  head_start: Duration = 1s,
+) {
   scenarios.run(main, autostart: false, files: [("gallery.json", file.bytes)], () => {
     Exec.only_scripts = true
     for (name, script) in programs { Exec.register(name, script) }
     host = start_command("gallery.json --work work", has_terminal: true)
-    pass(1s)
+    pass(head_start)
     scene(host)
   })
 }
@@ -879,7 +884,9 @@ const demo_exhibits = [
   `{"name": "Down the shaft", "command": ["descent"], "welcome": "Choose a level", "tours": [`
     + `{"name": "the old sea", `
     + `"steps": [{"press": "1"}, {"expect": "shallow sea"}, {"pause": 12}]}]}`,
-  `{"name": "The lamp room", "command": ["tally"], "welcome": "Your name:"}`,
+  `{"name": "The lamp room", "command": ["tally"], "welcome": "Your name:", `
+    + `"keep_first_key": true, "tours": [{"name": "signing in", `
+    + `"steps": [{"type": "Kinga"}, {"press": "enter"}, {"expect": "No. 1"}, {"pause": 2}]}]}`,
 ]
 
 // Case 1 of the menu's ticket: Ada interrupts a tour, chooses the lamp room and signs in. The scene
@@ -957,6 +964,11 @@ test "Finish goes back to the tours at once, and a second Enter doesn't undo it"
   })
 }
 
+// What each copy has been sent, in the order that they started, without those that got nothing.
+fn typed_into_copies() -> List<Text> {
+  List.filled_by(Exec.calls.size, index => Exec.stdin_of(index)).filter(keys => keys != "")
+}
+
 test "an exhibit that's chosen starts afresh, and a second Enter isn't typed into it" {
   choices = each([5], [2, 3])
   with_ada_signed_in(scene: (host, _) => {
@@ -967,9 +979,7 @@ test "an exhibit that's chosen starts afresh, and a second Enter isn't typed int
 
     expect words_on(host) == "Your name: The lamp room {menu_hint}"
     expect_bo_to_be(host, 1)
-    typed =
-      List.filled_by(Exec.calls.size, index => Exec.stdin_of(index)).filter(keys => keys != "")
-    expect typed == ["Ada\r", "1", "Bo\r"]
+    expect typed_into_copies() == ["Ada\r", "1", "Bo\r"]
     expect not has_adas_home() and not drawn_since(host, drawn).contains("Ada")
   })
 }
@@ -1028,6 +1038,124 @@ test "Tab can be the menu key, and the last of 40 exhibits can be chosen on a sh
     type_after(host, 0s, "\rAda")
     expect screen(host, 80, 7).contains("Welcome to level40")
     expect Exec.stdin_of(39) == "Ada" and Exec.stdin_of(0) == f1
+  })
+}
+
+// The scene begins a second into the lamp room's welcome screen. Its waiting copy signs in this
+// name, and its tour's copy signs in Kinga.
+fn at_lamp_room_welcome(name: Str, scene: fn(HostProcess)) {
+  programs = [
+    ("descent", Script { steps: [:stdout("Choose a level"), :read_to_end] }),
+    ("tally", tally(sign_in(name, 1) + [:read_to_end])),
+  ]
+
+  with_gallery(demo_exhibits, programs, host => {
+    Exec.register("tally", tally(sign_in("Kinga", 1) + [:read_to_end]))
+    host.type_text("{f1}{down}\r")
+    pass(1s)
+    expect screen(host).contains("Your name:")
+    scene(host)
+  })
+}
+
+test "a name that's typed at the lamp room's welcome screen signs in whole" {
+  name = each("Ada", "Łucja", "aaron", "7B")
+  at_lamp_room_welcome(name, host => {
+    host.type_text("{name}\r")
+    pass(100ms)
+    expect screen(host).contains("( No. 1 ) {name} is on shift.")
+    expect typed_into_copies() == ["{name}\r"]
+  })
+}
+
+test "a name that's typed during a tour goes to a fresh copy, and not to the tour's" {
+  at_lamp_room_welcome("Bo", host => {
+    expect becomes_true(5s, () => screen(host).contains("( No. 1 ) Kinga"))
+    host.type_text("Bo\r")
+    pass(100ms)
+    expect screen(host).contains("( No. 1 ) Bo is on shift.") and not screen(host).contains("Kinga")
+    expect typed_into_copies() == ["Bo\r", "Kinga\r"]
+  })
+}
+
+test "a key that wakes the terminal only begins the visit" {
+  key = each(" ", "\r", down, "\u{4}", "\u{1b}x", "\t", "\u{7f}", "\u{3000}", f1 + "\r")
+  at_lamp_room_welcome("Ada", host => {
+    host.type_text("{key}Ada\r")
+    pass(100ms)
+    expect screen(host).contains("( No. 1 ) Ada") and typed_into_copies() == ["Ada\r"]
+  })
+}
+
+test "a first digit is typed once if its exhibit keeps it, whatever the other exhibit does" {
+  is_on = each(false, true)
+  steps: List<ScriptStep> = [
+    :stdout("Choose a level"),
+    :read_until("3"),
+    :stdout("\rA liter of this lake"),
+    :read_to_end,
+  ]
+  exhibits = [with_keep_first_key(demo_exhibits[0], "{is_on}"), demo_exhibits[1]]
+  programs = [("descent", Script { steps }), ("tally", tally([:read_to_end]))]
+  with_gallery(exhibits, programs, host => {
+    type_after(host, 0s, "3")
+    pass(2s)
+    page = if is_on { "A liter of this lake" } else { "Choose a level" }
+    expect words_on(host) == "{page} Down the shaft {menu_hint}"
+    expect typed_into_copies() == if is_on { ["3"] } else { [] }
+  })
+}
+
+test "a copy that's still loading doesn't get the first character" {
+  file = "\{\"exhibits\": [{with_keep_first_key(exhibit("brine"))}]}"
+  slow = Script { steps: [:sleep(3s), :stdout("Welcome"), :read_to_end] }
+  with_gallery_file(file, [("brine", slow)], head_start: 500ms, scene: host => {
+    host.type_text("A")
+    expect becomes_true(3s, () => words_on(host) == "Welcome brine {menu_hint}")
+    type_after(host, 0s, "b")
+    expect typed_into_copies() == ["b"]
+  })
+}
+
+test "a first character is kept through a blink, but not once the waiting copy has moved on" {
+  (delay, typed) = each((1.5s, "Ab"), (2.5s, "b"))
+  saver = Script { steps: [:stdout("Welcome"), :sleep(2s), :stdout("\rAsleep "), :read_to_end] }
+  with_gallery([with_keep_first_key(exhibit("brine"))], [("brine", saver)], host => {
+    type_after(host, delay, "Ab")
+    expect typed_into_copies() == [typed]
+  })
+}
+
+test "another exhibit than the one on show doesn't get the first character" {
+  exhibits = ["missing", "brine"].map(name => with_keep_first_key(exhibit(name)))
+  with_gallery(exhibits, [("brine", program("brine"))], host => {
+    expect screen(host).contains("missing")
+    type_after(host, 0s, "Ab")
+    expect words_on(host) == "Welcome to brine brine {menu_hint}" and typed_into_copies() == ["b"]
+  })
+}
+
+test "a first character that's left behind doesn't reach the next visitor" {
+  echoing = tally([:read_until("A"), :stdout("A"), :read_to_end])
+  with_brisk_gallery([demo_exhibits[1]], [("tally", echoing)], host => {
+    Exec.register("tally", tally(sign_in("Bo", 1) + [:read_to_end]))
+    type_after(host, 0s, "A")
+    pass(100ms)
+    expect screen(host).contains("Your name: A")
+    pass(5.2s)
+    expect words_on(host).starts_with("Your name: The lamp room") and Exec.signals.has(:kill)
+    expect_bo_to_be(host, 1)
+    expect typed_into_copies() == ["A", "Bo\r"]
+  })
+}
+
+test "the 2 that begins a visit at the warning isn't kept" {
+  with_brisk_gallery([demo_exhibits[1]], [("tally", tally([:read_to_end]))], host => {
+    type_after(host, 0s, "A")
+    pass(3.5s)
+    expect screen(host).contains(warning)
+    type_after(host, 0s, "2Bo")
+    expect typed_into_copies() == ["A", "Bo"]
   })
 }
 

@@ -55,6 +55,11 @@ pub fn Standby.can_be_chosen(self) -> Bool {
   @ready_instance() is some(waiting) and waiting.exit is none and not @has_moved_on
 }
 
+// Whether `hand_over` would now return a copy that has finished loading.
+pub fn Standby.has_loaded_copy(self, now: MonotonicTime) -> Bool {
+  @ready_instance() is some(waiting) and waiting.exit is none and not @has_left_welcome(now)
+}
+
 pub fn Standby.ready_instance(self) -> read Instance? {
   if @is_ready() and @instance is some(waiting) { waiting } else { none }
 }

@@ -110,5 +110,6 @@ test "a copy that has only just died isn't handed over" {
   }
 
   expect bench.standby.is_ready() and not bench.standby.can_be_chosen()
+  expect not bench.standby.has_loaded_copy(Clock.monotonic())
   expect bench.hand_over().id.serial == 2
 }
