@@ -3,7 +3,7 @@
 import children { Children }
 import extra/tui
 import ./attention { Attention, Pace, WordCount, is_time_to_read }
-import ./gallery { Gallery, MenuKey }
+import ./gallery { Exhibit, Gallery, MenuKey }
 import ./instances { Instance, InstanceId, Processes, ScreenSize }
 import ./keyboard { is_visible_character }
 import ./menu { Offer, Row }
@@ -19,8 +19,6 @@ import ./visit { Visit }
 // How long a welcome screen is shown before a tour, and when there is no tour to follow it.
 const short_welcome = 3s
 const long_welcome = 20s
-
-const invitation = "Press any key to begin"
 
 // An exhibit's place in the rotation.
 type Bay { standby: Standby, repertoire: Repertoire, has_start_failed: Bool = false }
@@ -546,7 +544,7 @@ pub fn Host.picture(self) -> Picture {
     :tour(showing) => Picture {
       body: showing.instance.frame(),
       title: "{title} - demonstration: {standby.exhibit.tours[showing.tour].name}",
-      hint: invitation,
+      hint: invitation(standby.exhibit),
     }
     :visit(visit) if visit.shown_row() is some(row) => Picture { body: @menu_frame(row), title }
     :visit(visit) => visit_picture(visit, title, @menu_key, @processes.size)
@@ -566,7 +564,11 @@ fn welcome_picture(standby: Standby, title: Str, size: ScreenSize) -> Picture {
   waiting = standby.ready_instance()
     else return Picture { body: view.card(size, title, "This exhibit isn't ready yet."), title }
 
-  Picture { body: waiting.frame(), title, hint: invitation }
+  Picture { body: waiting.frame(), title, hint: invitation(standby.exhibit) }
+}
+
+fn invitation(exhibit: Exhibit) -> Text {
+  if exhibit.keep_first_key { "Start typing to begin" } else { "Press any key to begin" }
 }
 
 fn visit_picture(visit: Visit, title: Str, menu_key: MenuKey, size: ScreenSize) -> Picture {

@@ -907,7 +907,7 @@ fn with_ada_signed_in(more_exhibits: [Text] = [], scene: fn(HostProcess, Str)) {
   with_brisk_gallery(demo_exhibits + more_exhibits, programs, host => {
     Exec.register("tally", tally(sign_in("Bo", 1) + [:read_to_end]))
     pass(3s)
-    expect screen(host).contains("demonstration: the old sea")
+    expect words_on(host).ends_with("demonstration: the old sea Press any key to begin")
     type_after(host, 0s, f1)
     pass(200ms)
     expect menu_rows(screen(host))[..4]
@@ -1053,7 +1053,7 @@ fn at_lamp_room_welcome(name: Str, scene: fn(HostProcess)) {
     Exec.register("tally", tally(sign_in("Kinga", 1) + [:read_to_end]))
     host.type_text("{f1}{down}\r")
     pass(1s)
-    expect screen(host).contains("Your name:")
+    expect words_on(host) == "Your name: The lamp room Start typing to begin"
     scene(host)
   })
 }
@@ -1071,6 +1071,7 @@ test "a name that's typed at the lamp room's welcome screen signs in whole" {
 test "a name that's typed during a tour goes to a fresh copy, and not to the tour's" {
   at_lamp_room_welcome("Bo", host => {
     expect becomes_true(5s, () => screen(host).contains("( No. 1 ) Kinga"))
+    expect words_on(host).ends_with("demonstration: signing in Start typing to begin")
     host.type_text("Bo\r")
     pass(100ms)
     expect screen(host).contains("( No. 1 ) Bo is on shift.") and not screen(host).contains("Kinga")
@@ -1098,6 +1099,8 @@ test "a first digit is typed once if its exhibit keeps it, whatever the other ex
   exhibits = [with_keep_first_key(demo_exhibits[0], "{is_on}"), demo_exhibits[1]]
   programs = [("descent", Script { steps }), ("tally", tally([:read_to_end]))]
   with_gallery(exhibits, programs, host => {
+    hint = if is_on { "Start typing to begin" } else { "Press any key to begin" }
+    expect words_on(host) == "Choose a level Down the shaft {hint}"
     type_after(host, 0s, "3")
     pass(2s)
     page = if is_on { "A liter of this lake" } else { "Choose a level" }
@@ -1143,9 +1146,9 @@ test "a first character that's left behind doesn't reach the next visitor" {
     pass(100ms)
     expect screen(host).contains("Your name: A")
     pass(5.2s)
-    expect words_on(host).starts_with("Your name: The lamp room") and Exec.signals.has(:kill)
+    expect words_on(host) == "Your name: The lamp room Start typing to begin"
     expect_bo_to_be(host, 1)
-    expect typed_into_copies() == ["A", "Bo\r"]
+    expect typed_into_copies() == ["A", "Bo\r"] and Exec.signals.has(:kill)
   })
 }
 
