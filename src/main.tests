@@ -1230,6 +1230,7 @@ const model_exhibits = ["brine", "shaft", "missing"]
 
 table Button | bytes: Str {
   letter     | "q"
+  space      | " "
   one        | "1"
   two        | "2"
   enter      | "\r"
@@ -1242,6 +1243,8 @@ table Button | bytes: Str {
 type Place = tours | session | menu(row: Int) | warning
 
 type Model {
+  // Whether brine and shaft have keep_first_key on.
+  keeps_first_key: [Bool; 2],
   place: Place = :tours,
   exhibit: Size = 0,
   // What each visit's copy has been sent.
@@ -1261,6 +1264,9 @@ fn Model.press(edit self, button: Button) {
     (:tours, _) => {
       @begin_visit()
       if button is :menu_key { @place = :menu(0) }
+      if button is :letter | :one | :two and @keeps_first_key[@exhibit] {
+        @typed[@typed.size - 1].add(button.bytes)
+      }
     }
     (:session, :menu_key) => @place = :menu(0)
     (:session, _) => @typed[@typed.size - 1].add(button.bytes)
@@ -1286,7 +1292,10 @@ fn Model.press(edit self, button: Button) {
 fn Model.expect_screen(self, host: HostProcess) {
   name = model_exhibits[@exhibit]
   match @place {
-    :tours => expect words_on(host) == "Welcome to {name} {name} Press any key to begin"
+    :tours => {
+      invitation = if @keeps_first_key[@exhibit] { "Start typing" } else { "Press any key" }
+      expect words_on(host) == "Welcome to {name} {name} {invitation} to begin"
+    }
     :session => {
       secret = if @typed[@typed.size - 1].contains("q") { "Secret " } else { "" }
       expect words_on(host) == "Welcome to {name} {secret}{name} {menu_hint}"
@@ -1319,12 +1328,20 @@ fn Move.buttons(self) -> List<Button> {
   }
 }
 
-test "the screen, and what each copy is sent, follow a plain model" (moves: Moves) {
+test "the screen, and what each copy is sent, follow a plain model" (
+  moves: Moves,
+  keeps_first_key: [Bool; 2],
+) {
   set_time_limit(120s)
   steps: List<ScriptStep> = [:read_until("q"), :stdout("Secret")]
   programs = [("brine", program("brine", steps)), ("shaft", program("shaft", steps))]
-  with_brisk_gallery(model_exhibits.map(name => exhibit(name)), programs, host => {
-    var model = Model {}, idle = 0s
+  var exhibits = model_exhibits.map(name => exhibit(name))
+  for index, is_on in keeps_first_key {
+    if is_on { exhibits[index] = with_keep_first_key(exhibits[index]) }
+  }
+
+  with_brisk_gallery(exhibits, programs, host => {
+    var model = Model { keeps_first_key }, idle = 0s
     for move in [Move.press(:letter), Move.press(:letter)] + moves {
       for button in move.buttons() {
         host.type_text(button.bytes)
