@@ -20,6 +20,7 @@
       "name": "The lamp room",
       "command": ["./tally.sh"],
       "welcome": "Your name:",
+      "keep_first_key": true,
       "tours": [
         {
           "name": "signing in",
