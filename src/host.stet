@@ -138,6 +138,13 @@ spec fn Host.is_first_key(self, key: tui.Event, now: MonotonicTime) -> Bool {
   (@stage is not :visit(_) and not @is_dropped(key, now)) or @is_choice_of_new_visit(key, now)
 }
 
+// The copy that should get this key although it begins a visit. A key at the warning has none.
+spec fn Host.first_key_keeper(self, key: tui.Event, now: MonotonicTime) -> InstanceId? {
+  if @stage is :visit(_) or @is_dropped(key, now) or not is_visible_character(key) { return none }
+  some(on_show) = @bays.get(@current) else return none
+  if on_show.standby.exhibit.keep_first_key { on_show.standby.welcoming_copy(now) } else { none }
+}
+
 spec fn Host.is_left_unanswered_by(self, key: tui.Event, now: MonotonicTime) -> Bool {
   @is_warning() and key is not :key(:char('1'), :plain) and not @is_choice_of_new_visit(key, now)
 }
@@ -225,6 +232,11 @@ pub fn Host.press(edit self, key: tui.Event, now: MonotonicTime) {
 
   claim before Instance.press(_, _, typist, sent) { typist == :visitor and sent == key }
 
+  // A key is typed at most once, and only into the copy that its visitor then has. It's sent before
+  // this returns, and so ahead of any later key.
+  claim Instance.press.calls.size <= 1
+  claim every Instance.press(target, _, _, _) returned _ { @visitor_copy() == target.id }
+
   // Whoever is at the warning may be a stranger, so none of their keys reaches an exhibit. Unless
   // they press 1, the session stays hidden, or is killed and gives way to an untouched copy.
   claim if (old self).is_warning() { Instance.press never called }
@@ -303,7 +315,10 @@ pub fn Host.press(edit self, key: tui.Event, now: MonotonicTime) {
   // A first key gets a copy that nobody has typed into. If one is at the welcome screen of the
   // exhibit on show, it's that one, so the visitor waits for no program to start.
   claim if (old self).is_first_key(key, now) {
-    @stage is :visit(visit) and visit.instance.is_untouched and visit.instance.exit is none
+    @stage is :visit(visit)
+      and visit.instance.exit is none
+      and (visit.instance.is_untouched
+        or (old self).first_key_keeper(key, now) == visit.instance.id)
   }
 
   claim if (old self).is_first_key(key, now)
@@ -311,6 +326,18 @@ pub fn Host.press(edit self, key: tui.Event, now: MonotonicTime) {
       and bay.standby.welcoming_copy(now) is some(id) {
     @visitor_copy() == id and Processes.start never called
   }
+
+  // A first key is typed exactly when it's a visible character, and the exhibit on show keeps it
+  // and has a copy at its welcome screen. That copy has been sent no key before it.
+  claim if (old self).is_first_key(key, now) {
+    if (old self).first_key_keeper(key, now) is some(id) {
+      Instance.press called and @visitor_copy() == id and @current == old @current
+    } else {
+      Instance.press never called
+    }
+  }
+
+  claim before Instance.press(target, _, _, _) { old @stage is :visit(_) or target.is_untouched }
 
   // The only keys that end a visit are 2 at the warning, and Enter on "Finish my visit", on an
   // exhibit that's ready, or on the last screen of a program that has ended.

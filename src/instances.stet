@@ -160,6 +160,7 @@ pub fn Processes.shut_down(edit self) {
 pub fn Instance.press(edit self, edit processes: Processes, typist: Typist, key: tui.Event) {
   proved require typist == @id.typist
   claim @id == old @id and not @is_untouched
+  claim Children<InstanceId>.send.calls.size == 1
   claim before Children<InstanceId>.send(_, to, _) { to == old @id and to.typist == typist }
 
   @is_untouched = proof_only(false)

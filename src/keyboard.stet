@@ -30,6 +30,9 @@ pub fn Keyboard.read(edit self, bytes: [u8], now: MonotonicTime) -> List<tui.Eve
 
 // Whether this key types something that can be seen, in any alphabet.
 pub fn is_visible_character(key: tui.Event) -> Bool {
+  // The keys with which people wake a terminal never are.
+  claim if result { key is :key(:char(char), :plain) and char != ' ' }
+
   :key(:char(char), :plain) = key else return false
   char != ' ' and unicode.is_printable(char) and not unicode.is_default_ignorable(char)
 }

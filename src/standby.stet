@@ -57,6 +57,8 @@ pub fn Standby.can_be_chosen(self) -> Bool {
 
 // Whether `hand_over` would now return a copy that has finished loading.
 pub fn Standby.has_loaded_copy(self, now: MonotonicTime) -> Bool {
+  claim result == (@welcoming_copy(now) is not none)
+
   @ready_instance() is some(waiting) and waiting.exit is none and not @has_left_welcome(now)
 }
 
