@@ -13,6 +13,17 @@ No key stops Docent, so send it SIGTERM or close its terminal. Failed and retire
 standard error. It exits with 2 for a mistake in its options or its gallery file, and with 1 if it
 can't use the terminal or the work folder. Each terminal needs a work folder of its own.
 
+## The first key
+
+The key that begins a visit is thrown away, unless the exhibit on show has `keep_first_key` on. Turn
+that on where the welcome screen asks people to type. The bar then says "Start typing to begin" in
+place of "Press any key to begin", on that welcome screen and in the exhibit's tours.
+
+A first letter, digit or other visible character, in any alphabet, is then typed into the visitor's
+fresh copy. Space, Enter, the arrows, keys with Ctrl or Alt and the like still only begin the visit.
+The character is thrown away if the visitor gets another exhibit than the one on show, or a copy
+that's still loading, as they do when the waiting one has turned to a screen saver.
+
 ## The warning
 
 Docent can't tell two people apart, so the warning hides the session and asks whose visit it is.
@@ -60,6 +71,7 @@ reaches no exhibit and begins no visit, but still restarts a visit's allowance.
     "name": "The lamp room",
     "command": ["./tally.sh"],
     "welcome": "Your name:",
+    "keep_first_key": true,
     "tours": [{
       "name": "signing in",
       "steps": [{"type": "Kinga"}, {"press": "enter"}, {"expect": "No. 1"}, {"pause": 3}]
@@ -72,12 +84,14 @@ reaches no exhibit and begins no visit, but still restarts a visit's allowance.
 }
 ```
 
-`tours` is optional. So is everything after `exhibits`, which is shown with its defaults.
+`keep_first_key` and `tours` are optional. So is everything after `exhibits`, which is shown with its
+defaults.
 
 | Field | Meaning |
 |-|-|
 | `command` | A program and its arguments, with no shell. A word that begins with `./` names a file beside the gallery file. |
 | `welcome` | Text that stays on one row of the welcome screen. Each tour begins by waiting for it. |
+| `keep_first_key` | `true` or `false`, the default. Whether a visible character that begins a visit is typed into it too. |
 | `type`, `press` | Types text, or presses a key such as `enter`, `down`, `f5` or `ctrl+a`. |
 | `expect` | Waits until a row has this text. Choose text that wasn't on the screen before. |
 | `pause` | Waits this many seconds. |
@@ -143,12 +157,12 @@ The numbers are those of the rules in NOTES.md.
    ended. That its processes, files and last picture really go is only tested. So is that it can't
    dump core, and which variables it gets.
 4. **The first key.** Unless it's dropped, it always begins a visit, with a copy that has been sent
-   no key, and so does 2 once the warning has been up for a second. If the exhibit on show, or one
-   that's chosen in the menu, has a copy running that was at its welcome screen in the last second,
-   it's that one, and the key starts no program. Starting one in time, and how soon it's drawn, are
-   only tested. A dropped key begins no visit and reaches no copy. A key is dropped exactly when it
-   repeats, within 0.7 seconds, the key that has just answered the warning, closed the menu or been
-   dropped.
+   no earlier key, and so does 2 once the warning has been up for a second. If the exhibit on show,
+   or one that's chosen in the menu, has a copy running that was at its welcome screen in the last
+   second, it's that one, and the key starts no program. Starting one in time, and how soon it's
+   drawn, are only tested. A dropped key begins no visit and reaches no copy. A key is dropped
+   exactly when it repeats, within 0.7 seconds, the key that has just answered the warning, closed
+   the menu or been dropped.
 5. **Going back to the tours.** The warning begins at the first frame after the allowance, and the
    visit ends at the first frame after the countdown. Apart from a key, only two things put that
    off: new text within `follow_seconds` of the last key, and a screen with more words than the
@@ -161,9 +175,14 @@ The numbers are those of the rules in NOTES.md.
    a visitor, another tour or a copy that never got to its welcome screen. A tour crashes only if
    its program ended, other than cleanly after the last key, and loses its place only if the text
    that it waits for is overdue. Turning a tour's steps into keys and waits is only tested.
-
-Rule 7, that a home goes whatever its permissions and nothing outside it changes, is only tested.
-Mounts in a home are tested only on a simulated disk.
+7. **Homes.** That a home goes whatever its permissions, and nothing outside it changes, is only
+   tested. Mounts in a home are tested only on a simulated disk.
+8. **A kept character.** A first key is sent exactly when it counts as visible, and the exhibit on
+   show has `keep_first_key` on and a copy running that was at its welcome screen in the last
+   second. It's sent once, before any later key, and only to that copy, which becomes the visitor's.
+   Space, named keys such as Enter, and keys with Ctrl or Alt never count as visible. Which other
+   characters do is only tested. So are reading the setting, what the bar says, and that the bytes
+   which are sent reach the program in order.
 
 The proofs are about the host's decisions, given the times and the output that it's handed. Those
 times leave out waits for the terminal, so on a slow one everything takes longer. The event loop,
