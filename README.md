@@ -84,8 +84,8 @@ reaches no exhibit and begins no visit, but still restarts a visit's allowance.
 }
 ```
 
-`keep_first_key` and `tours` are optional. So is everything after `exhibits`, which is shown with its
-defaults.
+`keep_first_key` and `tours` are optional. So is everything after `exhibits`, which is shown with
+its defaults.
 
 | Field | Meaning |
 |-|-|
