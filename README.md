@@ -135,59 +135,74 @@ share whatever that names.
 The numbers are those of the rules in NOTES.md.
 
 1. **Scripted keys.** A tour's keys are sent only to a copy that was started for a tour, and a
-   visitor is never given such a copy. A visitor's copy gets only keys that the keyboard's reader
-   returned. Turning the terminal's bytes into keys is only tested.
-2. **Resets.** While the host runs, a visitor loses their copy in only four ways: by pressing 2
-   once the warning has been up for a second, by pressing Enter in the menu on "Finish my visit" or
-   on an exhibit that has a running copy, by pressing Enter on the last screen of a program that
-   has ended, or after a whole countdown with no key, in a warning that began after the allowance
-   for their screen or menu. The host chooses to show the warning for all of that time. Every key
-   that's read in a visit and doesn't finish it restarts the allowance, or the countdown if it
-   leaves the warning up. The menu opens at "Back to", and only Up and Down move its mark. Counting
-   the words, noticing new text, what the warning and the menu say, and drawing the mark on the
-   right row are only tested. A page gets only what's left of the current allowance if it doesn't
-   count as new, as when only its numbers differ, or if it comes after `follow_seconds`.
-3. **Privacy.** A copy's screen takes no other copy's output. A visitor is shown their own copy's
-   screen, and no copy's during the warning or the menu. No key that's pressed at either is sent to
-   a copy, and nor is the menu key. At the warning, 1 brings the session back, and no other key
-   does, or gives new text longer to do so. "Finish my visit" leads to a welcome screen, and
-   choosing an exhibit to a copy that has been sent no key. With nobody there, the picture reads
-   only a tour's screen, or that of a copy which has been sent no key. The host asks for a copy to
-   be killed as it leaves the stage, and for its home to be removed once it's reported to have
-   ended. That its processes, files and last picture really go is only tested. So is that it can't
-   dump core, and which variables it gets.
-4. **The first key.** Unless it's dropped, it always begins a visit, with a copy that has been sent
-   no earlier key, and so does 2 once the warning has been up for a second. If the exhibit on show,
-   or one that's chosen in the menu, has a copy running that was at its welcome screen in the last
-   second, it's that one, and the key starts no program. Starting one in time, and how soon it's
-   drawn, are only tested. A dropped key begins no visit and reaches no copy. A key is dropped
+   visitor is never given such a copy. A visitor's copy gets keys only from the keyboard.
+2. **Resets.** While Docent runs, a visitor loses their copy in only four ways:
+   - They press 2 once the warning has been up for a second.
+   - In the menu, they press Enter on "Finish my visit", or on an exhibit that has a running copy.
+     The menu opens at "Back to", and only Up and Down move its mark.
+   - They press Enter on the last screen of a program that has ended.
+   - The allowance for their screen or menu runs out, and the warning then stays up for a whole
+     countdown with no key.
+
+   Any other key restarts the allowance, or the countdown if it leaves the warning up. Counting the
+   words and noticing new text are only tested. A page gets only what's left of the current
+   allowance if it comes after `follow_seconds`, or doesn't count as new. That's so when only its
+   numbers differ, or when earlier pages had all its words and one was as long.
+3. **Privacy.** A visitor is shown their own copy's screen, which takes no other copy's output. With
+   nobody there, Docent shows only a tour's copy, or one that has been sent no key.
+
+   The warning and the menu show no copy's screen. No key that's pressed at either is sent to a
+   copy, and nor is the menu key. At the warning, 1 is the only key that brings the session back.
+   But the exhibit can bring it back too, in the two ways under rule 5. A stranger's key restarts
+   the countdown, and so leaves more time for that.
+
+   "Finish my visit" leads to a welcome screen, and choosing an exhibit to a copy that has been sent
+   no key. Docent asks for a copy to be killed when its visit or tour is over, and for its home to
+   be removed once it has ended. That its processes, files and last picture really go is only
+   tested. So is that it can't dump core, and which variables it gets.
+4. **The first key.** It begins a visit, with a copy that has been sent no earlier key. So does 2,
+   once the warning has been up for a second. If the exhibit on show, or one that's chosen in the
+   menu, has a copy waiting at its welcome screen, the visitor gets that copy and waits for no
+   program to start. Having one ready in time, and how soon it's drawn, are only tested.
+
+   The exception is a dropped key, which begins no visit and reaches no copy. A key is dropped
    exactly when it repeats, within 0.7 seconds, the key that has just answered the warning, closed
    the menu or been dropped.
 5. **Going back to the tours.** The warning begins at the first frame after the allowance, and the
    visit ends at the first frame after the countdown. Apart from a key, only two things put that
-   off: new text within `follow_seconds` of the last key, and a screen with more words than the
-   allowance was for. With the menu open, new text neither restarts the allowance nor shows the
-   session, and nothing but a key puts off the reset once the warning is up. That the menu's
-   allowance counts only its own words, that frames keep coming, and that tours follow the welcome
-   screen, are only tested.
+   off, and either can withdraw the warning:
+   - New text, within `follow_seconds` of the last key.
+   - A screen with more words than the allowance was for, even one that has been shown before.
+
+   Behind the menu, the exhibit's text neither restarts the allowance nor shows the session, and
+   once the menu's warning is up, only a key puts off the reset. That the menu's allowance counts
+   only its own words, and that tours follow the welcome screen, are only tested.
 6. **Retirement.** A retired tour is never begun. A tour's count of failures rises by one when it
    crashes or loses its place, and is cleared when it finishes. Nothing else changes it, including
    a visitor, another tour or a copy that never got to its welcome screen. A tour crashes only if
-   its program ended, other than cleanly after the last key, and loses its place only if the text
-   that it waits for is overdue. Turning a tour's steps into keys and waits is only tested.
+   its program ended, other than cleanly after the last key. It loses its place only if the text
+   that it expects isn't there when its wait runs out. That this wait is `patience_seconds` long is
+   only tested, as is turning a tour's steps into keys and waits.
 7. **Homes.** That a home goes whatever its permissions, and nothing outside it changes, is only
    tested. Mounts in a home are tested only on a simulated disk.
 8. **A kept character.** A first key is sent exactly when it counts as visible, and the exhibit on
-   show has `keep_first_key` on and a copy running that was at its welcome screen in the last
-   second. It's sent once, before any later key, and only to that copy, which becomes the visitor's.
-   Space, named keys such as Enter, and keys with Ctrl or Alt never count as visible. Which other
-   characters do is only tested. So are reading the setting, what the bar says, and that the bytes
-   which are sent reach the program in order.
+   show has `keep_first_key` on and a copy waiting at its welcome screen. It's sent once, before any
+   later key, and only to that copy, which becomes the visitor's. Space, named keys such as Enter,
+   and keys with Ctrl or Alt never count as visible. Which other characters do is only tested.
 
-The proofs are about the host's decisions, given the times and the output that it's handed. Those
-times leave out waits for the terminal, so on a slow one everything takes longer. The event loop,
-the clock and drawing the chosen picture are tested, as is cleaning up after a signal.
-It isn't proved that the host never panics. That time doesn't run backward in a visit is checked at
+The proofs are about Docent's decisions. The rules also rely on these jobs, which are only tested:
+
+- Reading the gallery file.
+- Turning the terminal's bytes into keys, and getting each key's bytes to the program, once and in
+  order.
+- Telling that a copy is waiting at its welcome screen, and isn't loading or at a screen saver. One
+  that was there in the last second counts.
+- Drawing: that the exhibit on the screen is the one that a first key gets, what the bar, the
+  warning and the menu say, and that the menu's mark is on the right row.
+- Keeping time, keeping the frames coming, and cleaning up after a signal. Waits for the terminal
+  aren't counted, so on a slow one everything takes longer.
+
+It isn't proved that Docent never panics. That time doesn't run backward in a visit is checked at
 run time.
 
 The scripts in test/ try the built program on a real terminal, for which they need tmux, bash,
