@@ -1371,3 +1371,78 @@ test "the screen, and what each copy is sent, follow a plain model" (
       == model.typed.filter(keys => keys != "").sorted()
   })
 }
+
+const broadcast = "\r\nBroadcast message from root:\r\n\r\nUPS on battery\r\n"
+const terminal_reset = "\u{1b}c"
+
+// The host's terminal, to which others can write too.
+type SharedTerminal { pane: tui.Pane = tui.Pane.new(80, 24, 0), received: Size = 0 }
+
+fn SharedTerminal.look(edit self, host: HostProcess) -> tui.Frame {
+  drawn = drawn_since(host, @received)
+  _ = @pane.push(drawn)
+  @received += drawn.size
+  @pane.frame(0)
+}
+
+fn SharedTerminal.write(edit self, host: HostProcess, text: Str) {
+  _ = @look(host)
+  _ = @pane.push(text)
+}
+
+// A lamp room whose prompt is on the bottom row, so that any message scrolls the terminal.
+fn full_tally(names: [Str]) -> Script {
+  var steps: List<ScriptStep> = [:stdout("\r\n".repeat(22) + "Your name: ")]
+  for index, name in names { steps.append(sign_in(name, index + 1)) }
+  Script { steps: steps + [:read_to_end] }
+}
+
+const plain_lamp_room = `{"name": "The lamp room", "command": ["tally"], "welcome": "Your name:"}`
+
+test "no name or system message is left on the menu, the warning or the next visit" {
+  names = ["Ada", "Bo", "Cy", "Di", "Ed"]
+  with_brisk_gallery([plain_lamp_room], [("tally", full_tally(names))], host => {
+    var terminal = SharedTerminal {}
+    type_after(host, 0s, " {names.join("\r")}\r")
+    pass(2s)
+    terminal.write(host, broadcast)
+    if each(true, false) {
+      pass(500ms)
+      expect screen(host).contains(warning) and terminal.look(host).text() == screen(host)
+      return
+    }
+
+    type_after(host, 0s, f1)
+    expect screen(host).contains(menu_heading) and terminal.look(host).text() == screen(host)
+    terminal.write(host, broadcast)
+    for keys in ["{down}\r", " "] {
+      type_after(host, 0s, keys)
+      expect terminal.look(host).text() == screen(host)
+    }
+  })
+}
+
+test "a welcome screen that's spoiled or blanked is whole again within 5 seconds" {
+  with_gallery([plain_lamp_room], [("tally", full_tally([]))], host => {
+    var terminal = SharedTerminal {}
+    welcome = screen(host)
+    terminal.write(host, each(broadcast, terminal_reset))
+    pass(5s)
+    expect terminal.look(host).text() == welcome
+  })
+}
+
+test "a visitor's screen is mended too, and the warning comes when it otherwise would" {
+  with_signed_guestbook([:read_to_end], host => {
+    var terminal = SharedTerminal {}
+    pass(1s)
+    last_screen = screen(host)
+    terminal.write(host, each(broadcast, terminal_reset))
+    pass(5s)
+    expect terminal.look(host).text() == last_screen
+    pass(16.9s)
+    expect terminal.look(host).text() == last_screen
+    pass(300ms)
+    expect terminal.look(host).text().contains(warning)
+  })
+}
