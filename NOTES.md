@@ -17,6 +17,8 @@ None.
    home changes nothing outside it.
 8. A first character that's kept reaches only that visitor's own copy, just once, and ahead of their
    later keys. Only an exhibit with `keep_first_key` is sent the key that begins a visit.
+9. Nothing that a visitor typed is left on the screen once their session is hidden or over, whatever
+   else was written to the terminal before.
 
 ## Other rules
 - For `keep_first_key`, a visible character is a letter, a mark, a number, punctuation or a symbol.

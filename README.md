@@ -13,6 +13,10 @@ No key stops Docent, so send it SIGTERM or close its terminal. Failed and retire
 standard error. It exits with 2 for a mistake in its options or its gallery file, and with 1 if it
 can't use the terminal or the work folder. Each terminal needs a work folder of its own.
 
+Docent wipes the screen whenever a visit, the menu or the warning begins or ends, and as it stops.
+In between, it paints over the whole screen every 4 seconds, without flicker. So neither a system
+message nor a reset of the terminal leaves its mark for long.
+
 ## The first key
 
 The key that begins a visit is thrown away, unless the exhibit on show has `keep_first_key` on. Turn
@@ -189,6 +193,7 @@ The numbers are those of the rules in NOTES.md.
    show has `keep_first_key` on and a copy waiting at its welcome screen. It's sent once, before any
    later key, and only to that copy, which becomes the visitor's. Space, named keys such as Enter,
    and keys with Ctrl or Alt never count as visible. Which other characters do is only tested.
+9. **The real screen.** That it's wiped and mended after others have written to it is only tested.
 
 The proofs are about Docent's decisions. The rules also rely on these jobs, which are only tested:
 

@@ -10,6 +10,7 @@ import ./host { Host }
 import ./host_clock { HostClock }
 import ./instances { Processes, ScreenSize }
 import ./keyboard { Keyboard }
+import ./painter { Painter, wipe }
 import ./view
 
 const frame_interval = 40ms
@@ -18,20 +19,29 @@ const frame_interval = 40ms
 pub fn run(screen: Screen, gallery: Gallery, gallery_folder: Str, work_folder: Path) {
   processes = Processes.new(Homes.open(work_folder), gallery_folder, exhibit_size(screen))
   var host = Host.new(gallery, processes, Clock.monotonic())
-  serve(edit host, screen) catch e {
-    host.shut_down()
+  var clock = HostClock.new()
+  serve(edit host, edit clock, screen) catch e {
+    shut_down(edit host, edit clock, screen)
     fail e
   }
 
-  host.shut_down()
+  shut_down(edit host, edit clock, screen)
 }
 
-fn serve(edit host: Host, screen: Screen) {
+// A terminal that has been reset, or has only one screen, would be left showing the last session.
+fn shut_down(edit host: Host, edit clock: HostClock, screen: Screen) {
+  host.shut_down()
+
+  // The terminal may have been closed.
+  (_, rows) = screen.size()
+  as_cleanup(() => clock.stop_during(() => io.write_stdout(wipe(rows)))) catch _ {}
+}
+
+fn serve(edit host: Host, edit clock: HostClock, screen: Screen) {
   // A key that came at the last moment of a warning is passed on before the warning can run out.
   claim before Host.advance(_, time) { last pass_keys(now: passed) returned _ and passed == time }
 
-  var display = tui.Display.new(tui.Modes { paste: false, palette: terminal.palette(:output) })
-  var clock = HostClock.new()
+  var painter = Painter.new(terminal.palette(:output))
   var keyboard = Keyboard.new(clock.now)
   var next_frame = Clock.monotonic()
 
@@ -48,14 +58,15 @@ fn serve(edit host: Host, screen: Screen) {
     host.receive()
     if was_resized {
       host.resize(exhibit_size(screen))
-      display.invalidate()
+      painter.invalidate()
     }
 
-    keys = pass_keys(edit keyboard, edit host, typed_bytes(input), clock.now)
+    keys = pass_keys(edit keyboard, edit host, edit painter, typed_bytes(input), clock.now)
     if Clock.monotonic() >= next_frame or not keys.is_empty() {
       // A key that has only begun to arrive may be the answer to a warning.
       if not keyboard.is_mid_key() { host.advance(clock.now) }
-      drawing = display.draw(host.picture().frame(screen.size()))
+      painter.note_scene(host.scene())
+      drawing = painter.draw(host.picture().frame(screen.size()), Clock.monotonic())
       if not drawing.is_empty() { clock.stop_during(() => io.write_stdout(drawing)) }
       next_frame = Clock.monotonic() + frame_interval
     }
@@ -66,6 +77,7 @@ fn serve(edit host: Host, screen: Screen) {
 fn pass_keys(
   edit keyboard: Keyboard,
   edit host: Host,
+  edit painter: Painter,
   bytes: [u8],
   now: MonotonicTime,
 ) -> List<tui.Event> {
@@ -76,7 +88,11 @@ fn pass_keys(
   }
 
   keys = keyboard.read(bytes, now)
-  for key in keys { host.press(key, now) }
+  for key in keys {
+    host.press(key, now)
+    painter.note_scene(host.scene())
+  }
+
   keys
 }
 

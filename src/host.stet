@@ -13,7 +13,7 @@ import ./repeats { Repeats }
 import ./repertoire { Repertoire }
 import ./showing { Showing }
 import ./standby { Standby }
-import ./view { Picture }
+import ./view { Picture, Scene }
 import ./visit { Visit }
 
 // How long a welcome screen is shown before a tour, and when there is no tour to follow it.
@@ -536,6 +536,14 @@ fn Host.next_ready_bay(self) -> Size? {
   }
 
   none
+}
+
+pub fn Host.scene(self) -> Scene {
+  match @stage {
+    :welcome(_) | :tour(_) => :unattended
+    :visit(visit) if not visit.is_hidden() => :session(visit.instance.id)
+    :visit(visit) => if visit.verdict is :reading { :menu } else { :warning }
+  }
 }
 
 pub fn Host.picture(self) -> Picture {

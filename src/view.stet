@@ -1,7 +1,7 @@
 // What the host itself draws: the bar on the bottom row, and cards that replace an exhibit's
 // screen.
 import extra/tui { Frame, Run, Style }
-import ./instances { ScreenSize }
+import ./instances { InstanceId, ScreenSize }
 
 pub const heading_style = Style { bold: true, color: :yellow }
 
@@ -9,6 +9,9 @@ pub const heading_style = Style { bold: true, color: :yellow }
 pub fn exhibit_size(columns: tui.Dimension, rows: tui.Dimension) -> ScreenSize {
   ScreenSize { columns, rows: max(rows - 1, 1) }
 }
+
+// Nothing of one scene's picture may be left on the terminal in the next.
+pub type Scene = unattended | session(InstanceId) | menu | warning
 
 pub data Picture { body: Frame, title: Text, hint: Text = "" }
 
