@@ -1517,3 +1517,67 @@ test "whatever others wrote, and whenever, the screen is whole again in 5 second
     expect_same_picture(terminal.look(host), twin.look(host))
   })
 }
+
+// Ada gives her name as the scene begins, and the exhibit then takes these steps.
+fn after_adas_name(reading: Str, steps: List<ScriptStep>, scene: fn(HostProcess)) {
+  naming: List<ScriptStep> = [:read_until("Ada\r")]
+  file = "\{{reading}, \"exhibits\": [{exhibit("lift")}]}"
+  with_gallery_file(file, [("lift", program("lift", naming + steps))], host => {
+    host.type_text(" Ada\r")
+    scene(host)
+  })
+}
+
+fn lift_arrives_after(delay: Duration) -> List<ScriptStep> {
+  [:stdout("Hello Ada\r\n"), :sleep(delay), :stdout("The lift has arrived")]
+}
+
+test "after a stranger's Space, new text neither shows the session nor puts off the reset" {
+  after_adas_name(brisk_reading, lift_arrives_after(7s), host => {
+    type_after(host, 4.5s, " ")
+    pass(2.9s)
+    expect screen(host).contains(warning)
+    pass(200ms)
+    expect screen(host).contains("Press any key to begin") and not has_shown_ada_again(host)
+  })
+}
+
+test "after a stranger's Space, 1 still brings the session back, with the text that came since" {
+  after_adas_name(brisk_reading, lift_arrives_after(7s), host => {
+    type_after(host, 4.5s, " ")
+    type_after(host, 2.7s, "1")
+    expect screen(host).contains("Hello Ada\nThe lift has arrived") and Exec.stdin_of(0) == "Ada\r"
+  })
+}
+
+test "new text withdraws a warning at which no key has been pressed" {
+  after_adas_name(brisk_reading, lift_arrives_after(3.5s), host => {
+    pass(3.4s)
+    expect screen(host).contains(warning)
+    pass(200ms)
+    expect screen(host).contains("Hello Ada\nThe lift has arrived")
+  })
+}
+
+test "after a stranger's Space, a longer page that comes round again doesn't show the session" {
+  var steps = List<ScriptStep>()
+  for _ in 0..3 {
+    steps.extend([
+      :stdout("\u{1b}[H\u{1b}[2JAda rides the cage down to the old salt lake"),
+      :sleep(2s),
+      :stdout("\u{1b}[H\u{1b}[2JDarkness"),
+      :sleep(5s),
+    ])
+  }
+
+  reading = `"reading": {"base_seconds": 1, "words_per_minute": 60, "warning_seconds": 5}`
+  after_adas_name(reading, steps, host => {
+    pass(4.2s)
+    expect screen(host).contains(warning)
+    type_after(host, 1.3s, " ")
+    pass(4.9s)
+    expect screen(host).contains(warning)
+    pass(200ms)
+    expect screen(host).contains("Press any key to begin") and not has_shown_ada_again(host)
+  })
+}
