@@ -56,7 +56,10 @@ pub type Attention {
   pub readonly words: WordCount = 0,
   // When the warning appeared. Its countdown runs from then, or from a later key.
   pub readonly warned_at: MonotonicTime? = none,
+  // Whether a key has restarted this warning's countdown. Whoever pressed it may be a stranger.
+  pub readonly has_onlooker: Bool = false,
 }
+  claim if @has_onlooker { @warned_at is not none }
   claim 0s <= @reading_since - @last_use <= @pace.follow
   // No warning begins during the allowance.
   claim if @warned_at is some(warned) { is_time_to_read(@pace, @words, warned - @reading_since) }
@@ -79,10 +82,15 @@ pub fn Attention.note_use(edit self, now: MonotonicTime) {
 
 // Any other key only starts the countdown again. If it counted as a use, it would let new text
 // withdraw the warning for longer, and so could bring the session back.
-pub fn Attention.note_presence(edit self, now: MonotonicTime) { @last_key = now }
+pub fn Attention.note_presence(edit self, now: MonotonicTime) {
+  proved require @warned_at is not none
+
+  @last_key = now
+  @has_onlooker = true
+}
 
 pub spec fn Attention.differs_only_by_key(self, earlier: Attention, now: MonotonicTime) -> Bool {
-  self == Attention { ..earlier, last_key: now }
+  self == Attention { ..earlier, last_key: now, has_onlooker: true }
 }
 
 // Whether a whole countdown has gone by with no key, in a warning that began only after the reading

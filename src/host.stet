@@ -44,6 +44,11 @@ pub type Host {
     @visitor_copy() == (old self).visitor_copy() and @attention() == (old self).attention()
   }
 
+  // Once a key has restarted the countdown, nothing but another key shows that session again.
+  claim every pub method except [press] {
+    if (old self).has_onlooker() { @has_onlooker() or @stage is :welcome(_) }
+  }
+
   // Only a key opens or closes a visit's menu, moves its mark, or changes which key is dropped.
   claim every pub method except [press] {
     @repeats == old @repeats and (@stage is not :visit(_) or @marked() == (old self).marked())
@@ -91,6 +96,11 @@ spec fn Host.attention(self) -> Attention? {
 
 spec fn Host.is_warning(self) -> Bool {
   @stage is :visit(visit) and visit.attention.warned_at is not none
+}
+
+// Whether a warning is up, and a key has restarted its countdown.
+spec fn Host.has_onlooker(self) -> Bool {
+  @is_warning() and @attention() is some(attention) and attention.has_onlooker
 }
 
 // The menu's marked row, even behind a warning.
@@ -246,6 +256,9 @@ pub fn Host.press(edit self, key: tui.Event, now: MonotonicTime) {
       and @stage is :visit(visit)
       and visit.instance.is_untouched
   }
+
+  // Any key that leaves the warning up may be a stranger's.
+  claim @has_onlooker() == (old self).is_left_unanswered_by(key, now)
 
   // No exhibit gets a key that's pressed in the menu, the menu key itself, or a dropped key.
   claim if (old self).is_covered()
@@ -433,6 +446,15 @@ pub fn Host.advance(edit self, now: MonotonicTime) {
       @attention() is some(later)
         and later.reading_since == visit.attention.reading_since
         and (visit.attention.warned_at is none or later == visit.attention)
+    }
+  }
+
+  // Nor does anything that it writes put off the reset, once a key has restarted the countdown.
+  claim if old @stage is :visit(visit) and (old self).has_onlooker() {
+    if visit.attention.has_ignored_warning(now) {
+      @stage is :welcome(_)
+    } else {
+      @attention() == visit.attention
     }
   }
 
