@@ -10,6 +10,7 @@ None.
 3. Nothing that one visitor typed is shown to the next. Once the warning is up, no key but 1 brings
    the session back, and no key that's pressed at it reaches an exhibit. Nor does one that's
    pressed in the menu, and a session that was finished or left for another is never shown again.
+   Once a key has restarted the countdown, only 1 shows that session again.
 4. A visitor's first key gives them a copy that nobody has typed into, at once.
 5. A terminal that has been left, even at the menu, always goes back to its tours.
 6. A tour that keeps crashing or losing its place is retired, and a tour that works never is.
@@ -35,8 +36,6 @@ None.
   a key restarts it, and only 1 or 2 ends its warning before the reset.
 - A menu that's too long keeps the marked row near its middle. One that's too narrow shortens names,
   and keeps "(not ready)". On a very short terminal it loses its help first, and then its heading.
-- A key that leaves the warning up doesn't count as the last key for the allowance, for
-  `follow_seconds` or for what text is new.
 - A first key gets the exhibit that's on show, or the next working one if that isn't ready.
 - If the waiting copy has been away from its welcome screen for a second, they get a new one.
 - Exhibits take turns, with 3 seconds of welcome screen and then one tour. One that has no tours
@@ -52,8 +51,8 @@ None.
 - Text is new if, since the last key, the screen hasn't had that word or that many words. Words with
   digits only count toward the number, so clocks and looping animations don't keep a session.
 - The text that was up at the key is new once more if it goes for a second and then comes back.
-- New text that restarts the allowance also withdraws the warning. Behind the menu or its warning,
-  new text does neither.
+- New text that restarts the allowance also withdraws the warning. It does neither behind the menu
+  or its warning, or once a key has restarted the countdown.
 - A resize during the warning doesn't withdraw it. There and in the menu, it reaches the session
   only if that comes back.
 - Ctrl-C, Ctrl-Z, Ctrl-\ and Ctrl-S are ordinary keys, unless an exhibit turns their meanings on.

@@ -36,11 +36,12 @@ Docent can't tell two people apart, so the warning hides the session and asks wh
 |-|-|
 | 1 | Brings the session back, and starts its allowance again. |
 | 2 | Destroys the session as a reset does, and begins a new visit at once. In the warning's first second it counts as any other key, since it was aimed at the exhibit. |
-| Any other | Starts the countdown again. The session stays hidden. |
+| Any other | Starts the countdown again. From then on, only 1 shows the session, and nothing that the exhibit writes puts off the reset. |
 
 None of these keys reaches an exhibit. A session is in plain view until the warning comes, and
-whoever presses 1 is believed. New text from the exhibit withdraws the warning, and so shows the
-session to whoever is there, unless the warning is the menu's.
+whoever presses 1 is believed. Until a key is pressed at it, new text or a longer page from the
+exhibit withdraws the warning, and so shows the session to whoever is there, unless the warning is
+the menu's.
 
 ## The menu
 
@@ -151,14 +152,15 @@ The numbers are those of the rules in NOTES.md.
    Any other key restarts the allowance, or the countdown if it leaves the warning up. Counting the
    words and noticing new text are only tested. A page gets only what's left of the current
    allowance if it comes after `follow_seconds`, or doesn't count as new. That's so when only its
-   numbers differ, or when earlier pages had all its words and one was as long.
+   numbers differ, or when earlier pages had all its words and one was as long. A page gets no time
+   if it comes after a key has restarted the countdown, unless 1 is then pressed.
 3. **Privacy.** A visitor is shown their own copy's screen, which takes no other copy's output. With
    nobody there, Docent shows only a tour's copy, or one that has been sent no key.
 
    The warning and the menu show no copy's screen. No key that's pressed at either is sent to a
    copy, and nor is the menu key. At the warning, 1 is the only key that brings the session back.
-   But the exhibit can bring it back too, in the two ways under rule 5. A stranger's key restarts
-   the countdown, and so leaves more time for that.
+   Until a key is pressed there, the exhibit can bring it back too, in the two ways under rule 5.
+   Once a key has restarted the countdown, it can't.
 
    "Finish my visit" leads to a welcome screen, and choosing an exhibit to a copy that has been sent
    no key. Docent asks for a copy to be killed when its visit or tour is over, and for its home to
@@ -178,9 +180,10 @@ The numbers are those of the rules in NOTES.md.
    - New text, within `follow_seconds` of the last key.
    - A screen with more words than the allowance was for, even one that has been shown before.
 
-   Behind the menu, the exhibit's text neither restarts the allowance nor shows the session, and
-   once the menu's warning is up, only a key puts off the reset. That the menu's allowance counts
-   only its own words, and that tours follow the welcome screen, are only tested.
+   Neither counts once a key has restarted the countdown. Behind the menu, the exhibit's text
+   neither restarts the allowance nor shows the session, and once the menu's warning is up, only a
+   key puts off the reset. That the menu's allowance counts only its own words, and that tours
+   follow the welcome screen, are only tested.
 6. **Retirement.** A retired tour is never begun. A tour's count of failures rises by one when it
    crashes or loses its place, and is cleared when it finishes. Nothing else changes it, including
    a visitor, another tour or a copy that never got to its welcome screen. A tour crashes only if

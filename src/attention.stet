@@ -80,8 +80,7 @@ pub fn Attention.note_use(edit self, now: MonotonicTime) {
   self = Attention.new(@pace, now)
 }
 
-// Any other key only starts the countdown again. If it counted as a use, it would let new text
-// withdraw the warning for longer, and so could bring the session back.
+// Any other key starts the countdown again, and from then on the screen doesn't count.
 pub fn Attention.note_presence(edit self, now: MonotonicTime) {
   proved require @warned_at is not none
 
@@ -105,13 +104,18 @@ pub spec fn Attention.has_ignored_warning(self, now: MonotonicTime) -> Bool {
 
 // Whether this page starts the allowance again.
 pub spec fn Attention.is_restarted_by(self, page: Page, now: MonotonicTime) -> Bool {
-  page.has_new_text and now - @last_use <= @pace.follow
+  not @has_onlooker and page.has_new_text and now - @last_use <= @pace.follow
+}
+
+// How many of this page's words the visitor has to be given time for.
+pub spec fn Attention.words_to_read(self, page: Page) -> Int {
+  if @has_onlooker { 0 } else { page.words }
 }
 
 // Apart from a key, only this may put off a warning or a reset. It can't do so forever, since new
 // text stops counting and a screen has room for only so many words.
 pub spec fn Attention.has_more_to_read(self, page: Page, now: MonotonicTime) -> Bool {
-  @is_restarted_by(page, now) or page.words > @words
+  @is_restarted_by(page, now) or @words_to_read(page) > @words
 }
 
 // Whether `later` is what should follow when the screen shows this page and no key is pressed.
@@ -119,7 +123,7 @@ pub spec fn Attention.leads_to(self, later: Attention, page: Page, now: Monotoni
   has_right_allowance = if @is_restarted_by(page, now) {
     later.reading_since == now and later.words == page.words
   } else {
-    later.reading_since == @reading_since and later.words == max(@words, page.words)
+    later.reading_since == @reading_since and later.words == max(@words, @words_to_read(page))
   }
 
   // A warning begins as soon as it's due, and is never backdated or begun again for no reason.
@@ -131,7 +135,9 @@ pub spec fn Attention.leads_to(self, later: Attention, page: Page, now: Monotoni
     later.warned_at is none
   }
 
-  has_same_keys = later.last_key == @last_key and later.last_use == @last_use
+  has_same_keys = later.last_key == @last_key
+    and later.last_use == @last_use
+    and later.has_onlooker == @has_onlooker
   later.pace == @pace and has_same_keys and has_right_allowance and has_right_warning
 }
 
@@ -149,17 +155,17 @@ pub fn Attention.judge(edit self, page: Page, now: MonotonicTime) -> Verdict {
   claim if result is :gone {
     (old self).has_ignored_warning(now)
       and old @warned_at is some(warned)
-      and is_time_to_read(@pace, page.words, warned - old @reading_since)
+      and is_time_to_read(@pace, @words_to_read(page), warned - old @reading_since)
   }
 
-  claim if page.has_new_text and now - @last_use <= @pace.follow {
+  claim if (old self).is_restarted_by(page, now) {
     result is :reading and @reading_since == now
   } else {
     @reading_since == old @reading_since
   }
 
   // Nothing else puts off the warning, or the reset after it.
-  claim page.words <= @words <= max(old @words, page.words)
+  claim @words_to_read(page) <= @words <= max(old @words, page.words)
   claim if old @warned_at is none and is_time_to_read(@pace, @words, now - @reading_since) {
     result is :asking(_)
   }
@@ -168,12 +174,14 @@ pub fn Attention.judge(edit self, page: Page, now: MonotonicTime) -> Verdict {
     (result is :gone) == is_time_to_read(@pace, @words, warned - @reading_since)
   }
 
-  if page.has_new_text and now - @last_use <= @pace.follow {
-    @reading_since = now
-    @words = page.words
-    @warned_at = none
-  } else {
-    @words = max(@words, page.words)
+  if not @has_onlooker {
+    if page.has_new_text and now - @last_use <= @pace.follow {
+      @reading_since = now
+      @words = page.words
+      @warned_at = none
+    } else {
+      @words = max(@words, page.words)
+    }
   }
 
   // A warning is withdrawn if the screen has grown so much that it came too early.

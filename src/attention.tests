@@ -36,12 +36,28 @@ test "another key starts the countdown again, even at its last moment" {
   expect attention.judge(still(5), start + 53s) == :gone
 }
 
-test "another key gives new text no more time to withdraw the warning, and no less" {
-  (delay, verdict) = each((0us, Verdict.reading), (1us, Verdict.asking(14s - 1us)))
+test "new text can withdraw the warning for exactly follow_seconds" {
+  (delay, verdict) = each((0us, Verdict.reading), (1us, Verdict.asking(5s - 1us)))
   var attention = Attention.new(Pace {}, start)
   expect attention.judge(still(5), start + 590s) == :asking(15s)
-  attention.note_presence(start + 599s)
   expect attention.judge(fresh(5), start + 600s + delay) == verdict
+}
+
+test "after another key, no page withdraws the warning or puts off the reset" (page: Page) {
+  var attention = Attention.new(Pace {}, start)
+  expect attention.judge(still(5), start + 23s) == :asking(15s)
+  attention.note_presence(start + 30s)
+  expect attention.judge(page, start + 45s - 1us) == :asking(1us)
+  expect attention.judge(page, start + 45s) == :gone
+}
+
+test "a key at one warning doesn't stop new text from withdrawing the next" {
+  var attention = Attention.new(Pace {}, start)
+  expect attention.judge(still(5), start + 23s) == :asking(15s)
+  attention.note_presence(start + 29s)
+  attention.note_use(start + 30s)
+  expect attention.judge(still(5), start + 53s) == :asking(15s)
+  expect attention.judge(fresh(5), start + 54s) == :reading
 }
 
 test "new text withdraws the warning, and gets its own allowance" {

@@ -415,13 +415,13 @@ pub fn Host.advance(edit self, now: MonotonicTime) {
     @visitor_copy() == visit.instance.id
   }
 
-  // That allowance was enough for what's on their screen.
+  // That allowance was enough for what's on their screen, unless a key restarted the countdown.
   claim if old @stage is :visit(visit) and @stage is not :visit(_) {
     visit.attention.warned_at is some(warned)
       and not visit.attention.is_restarted_by(visit.page((old self).menu_words(), now), now)
       and is_time_to_read(
         @pace,
-        visit.page((old self).menu_words(), now).words,
+        visit.attention.words_to_read(visit.page((old self).menu_words(), now)),
         warned - visit.attention.reading_since,
       )
   }

@@ -434,14 +434,14 @@ test "a long page that comes by itself gets its own allowance" {
   })
 }
 
-test "new text withdraws a warning that a key has left up, but old text doesn't" {
+test "neither old text nor new withdraws a warning that a key has left up" {
   with_signed_guestbook([:sleep(45s), :stdout(" salt"), :read_to_end], host => {
     pass(35s)
     host.type_text("q")
     pass(9.9s)
     expect screen(host).contains(warning) and not has_shown_ada_again(host)
     pass(300ms)
-    expect screen(host).contains("salt")
+    expect screen(host).contains(warning) and not has_shown_ada_again(host)
   })
 }
 
