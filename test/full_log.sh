@@ -1,0 +1,50 @@
+#!/bin/sh
+# Runs the host with its log on a full pipe.
+set -eu
+. "$(dirname "$0")/helpers.sh"
+
+cp "$(dirname "$0")"/../demo/tally.sh .
+cat > gallery.json <<'END'
+{
+  "reading": {"base_seconds": 2, "words_per_minute": 6000, "warning_seconds": 3},
+  "exhibits": [
+    {"name": "The lamp room", "command": ["./tally.sh"], "welcome": "Your name:"},
+    {"name": "Pump", "command": ["sh", "-c", "echo Welcome; sleep 1.5"], "welcome": "Welcome"}
+  ]
+}
+END
+
+mkfifo pipe
+exec 3<> pipe
+launcher="sh -c 'exec \"\$@\" 2> pipe' -"
+
+# Each of these goes on until it would have to wait, and then fails.
+fill_pipe() { dd if=/dev/zero of=pipe bs=1 oflag=nonblock 2> /dev/null || true; }
+read_pipe() { dd if=pipe iflag=nonblock 2> /dev/null || true; }
+
+echo "Ada's session is warned and reset, though the pump's waiting copy keeps ending."
+fill_pipe
+start_host gallery.json
+wait_for shows 'Your name:'
+press Space Ada Enter
+wait_for shows 'Ada is on shift'
+wait_for shows 'Are you still there?'
+wait_for shows 'Press any key to begin'
+
+echo 'Once the pipe has been emptied, lines arrive whole.'
+has_new_line() { read_pipe | tr -d '\0' > lines; test -s lines; }
+wait_for has_new_line
+check not grep -vxE 'the waiting copy of Pump exited with code 0; starting another in [0-9]+s' lines
+kill "$host"
+wait_for not is_running "$host"
+
+echo 'SIGTERM stops the host at once, and leaves no homes.'
+fill_pipe
+start_host gallery.json
+wait_for shows 'Your name:'
+sleep 2
+kill "$host"
+signaled=$(date +%s)
+wait_for not is_running "$host"
+check test $(($(date +%s) - signaled)) -le 3
+check test -z "$(ls work/docent-homes)"
