@@ -27,6 +27,9 @@ claim never uses Children.stop except [Processes.kill, Processes.shut_down]
 // The host's clock is stopped whenever it waits for the terminal.
 claim before io.write_stdout(_) inside HostClock.stop_during { true }
 
+// The system's own log waits for room, so only the answer to a wrong command line may go there.
+claim never uses Log except [cli.report]
+
 // How long the host has, after a signal, to kill its copies and remove their homes.
 const shutdown_grace = 15s
 
