@@ -12,7 +12,8 @@ None.
    pressed in the menu, and a session that was finished or left for another is never shown again.
    Once a key has restarted the countdown, only 1 shows that session again.
 4. A visitor's first key gives them a copy that nobody has typed into, at once.
-5. A terminal that has been left, even at the menu, always goes back to its tours.
+5. A terminal that has been left, even at the menu, always goes back to its tours, whatever has
+   become of the log.
 6. A tour that keeps crashing or losing its place is retired, and a tour that works never is.
 7. A copy's home is removed, whatever permissions the exhibit has put on it or in it. Removing a
    home changes nothing outside it.

@@ -125,6 +125,8 @@ share whatever that names.
   second, so turn off an exhibit's own screen saver. This can outlast `patience_seconds`, since the
   wait before each new copy doubles, up to a minute. With the default of 10 and a saver that starts
   after 5 seconds, the gaps grow to 17 seconds within a minute and a half.
+- Docent never waits for its log. A line that the log has no room for, as when nobody reads its
+  pipe, is lost whole. If the log is Docent's own terminal, its first 4 KB are shown as Docent stops.
 - A restart forgets which tours were retired, which is how a mended tour gets another chance.
 - A page isn't new if only its figures have changed, since it can't be told from a clock. So slides
   with the same labels share one allowance, and the warning can cover one that has just appeared.
@@ -207,6 +209,7 @@ The proofs are about Docent's decisions. The rules also rely on these jobs, whic
   that was there in the last second counts.
 - Drawing: that the exhibit on the screen is the one that a first key gets, what the bar, the
   warning and the menu say, and that the menu's mark is on the right row.
+- Writing the log without waiting for it.
 - Keeping time, keeping the frames coming, and cleaning up after a signal. Waits for the terminal
   aren't counted, so on a slow one everything takes longer.
 

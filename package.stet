@@ -7,3 +7,4 @@ limits src/main.stet
   // The operator names the exhibit programs in the gallery file.
   may run anything
   only src/instances may use exec.any_program
+  only src/log may use Exec.standard_stream

@@ -10,6 +10,7 @@ import ./host { Host }
 import ./host_clock { HostClock }
 import ./instances { Processes, ScreenSize }
 import ./keyboard { Keyboard }
+import ./log { UnfinishedLine }
 import ./painter { Painter, wipe }
 import ./view
 
@@ -55,6 +56,7 @@ fn serve(edit host: Host, edit clock: HostClock, screen: Screen) {
     if tasks.is_canceled() { return }
 
     clock.tick()
+    UnfinishedLine.resume()
     host.receive()
     if was_resized {
       host.resize(exhibit_size(screen))

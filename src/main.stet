@@ -13,6 +13,7 @@ import ./host { Host }
 import ./host_clock { HostClock }
 import ./instances { Instance, Processes }
 import ./keyboard { Keyboard }
+import ./log { LossyLog, UnfinishedLine }
 
 // A program is sent nothing but the keys of its own typist, and answers to its own queries.
 claim never uses Children.send except [Instance.press, Instance.receive]
@@ -27,8 +28,9 @@ claim never uses Children.stop except [Processes.kill, Processes.shut_down]
 // The host's clock is stopped whenever it waits for the terminal.
 claim before io.write_stdout(_) inside HostClock.stop_during { true }
 
-// The system's own log waits for room, so only the answer to a wrong command line may go there.
-claim never uses Log except [cli.report]
+// Any other way to standard error waits for room, so only a wrong command line is answered by one.
+claim never uses Log except [cli.report, run_with_lossy_log]
+claim never uses Stderr except [cli.report]
 
 // How long the host has, after a signal, to kill its copies and remove their homes.
 const shutdown_grace = 15s
@@ -56,15 +58,22 @@ fn run(gallery_file: Path, work_folder: Path) {
   if received is some(signal) { Signals.exit_with_signal(signal) }
 }
 
+fn run_with_lossy_log(options: Options) -> u8 {
+  with Log, UnfinishedLine = LossyLog.open() {
+    run(options.gallery.path(), options.work.path()) catch e {
+      return match e {
+        settings.Invalid(invalid) => io.report(2, "docent: {invalid}")
+        io.Error { reason: :busy, .. } =>
+          io.report(1, "docent: another host is using {options.work}")
+        else => io.report(1, "docent: {e}")
+      }
+    }
+
+    0
+  }
+}
+
 fn main() -> u8 {
   options = cli.read<Options>("docent") catch e { return cli.report(e) }
-  run(options.gallery.path(), options.work.path()) catch e {
-    return match e {
-      settings.Invalid(invalid) => io.report(2, "docent: {invalid}")
-      io.Error { reason: :busy, .. } => io.report(1, "docent: another host is using {options.work}")
-      else => io.report(1, "docent: {e}")
-    }
-  }
-
-  0
+  run_with_lossy_log(options)
 }
