@@ -1581,3 +1581,29 @@ test "after a stranger's Space, a longer page that comes round again doesn't sho
     expect screen(host).contains("Press any key to begin") and not has_shown_ada_again(host)
   })
 }
+
+test "a second Enter, or one that's held down, leaves a quiz's score up" {
+  (repeats, interval) = each((1, 150ms), (100, 30ms))
+  quiz = Script { steps: [:stdout("Welcome\r\n"), :read_until("salt\r"), :stdout("Your score: 9")] }
+  with_brisk_gallery([exhibit("quiz")], [("quiz", quiz)], host => {
+    type_after(host, 0s, " salt\r")
+    for _ in 0..repeats { type_after(host, interval - moment, "\r") }
+    pass(1s)
+    expect screen(host).contains("Your score: 9")
+    type_after(host, 0s, "\r")
+    expect words_on(host) == "Welcome quiz {menu_hint}"
+  })
+}
+
+test "a running program gets both Enters, but not a repeat of the one that starts it again" {
+  first_copy = tally(sign_in("Ada", 1) + sign_in("", 2) + [:read_until("\u{4}")])
+  with_gallery([plain_lamp_room], [("tally", first_copy)], host => {
+    Exec.register("tally", tally(sign_in("Bo", 1) + [:read_to_end]))
+    for keys in [" Ada\r", "\r", "\u{4}"] { type_after(host, 150ms - moment, keys) }
+    pass(1s)
+    expect screen(host).contains("( No. 2 )  is on shift.")
+    for _ in 0..2 { type_after(host, 150ms - moment, "\r") }
+    expect_bo_to_be(host, 1)
+    expect typed_into_copies() == ["Ada\r\r\u{4}", "Bo\r"]
+  })
+}
