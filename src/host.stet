@@ -325,6 +325,19 @@ pub fn Host.press(edit self, key: tui.Event, now: MonotonicTime) {
 
   claim if (old self).is_dropped(key, now) { @visitor_copy() == (old self).visitor_copy() }
 
+  // Pressing Enter twice never takes away a session that's on screen, wherever the first one went.
+  claim @repeats.last_enter == if key is :key(:enter, _) { some(now) } else { none }
+  claim if old @stage is :visit(visit)
+      and not (old self).is_covered()
+      and (old @repeats).is_doubled_enter(key, now) {
+    @visitor_copy() == visit.instance.id and not @is_covered()
+  }
+
+  // Whatever key ends a session, its repeats don't reach what follows.
+  claim if (old self).visitor_copy() is some(id) and @visitor_copy() != id {
+    @repeats.watched == repeats.Press { key, time: now }
+  }
+
   // A first key gets a copy that nobody has typed into. If one is at the welcome screen of the
   // exhibit on show, it's that one, so the visitor waits for no program to start.
   claim if (old self).is_first_key(key, now) {

@@ -6,10 +6,18 @@ const quiet_time = 700ms
 
 pub data Press { key: tui.Event, time: MonotonicTime }
 
-pub type Repeats { pub readonly watched: Press? = none }
+pub type Repeats {
+  pub readonly watched: Press? = none,
+  // When the last key came, if it was Enter.
+  pub readonly last_enter: MonotonicTime? = none,
+}
 
 pub spec fn Repeats.is_repeat(self, key: tui.Event, now: MonotonicTime) -> Bool {
   @watched is some(last) and last.key == key and now - last.time < 0.7s
+}
+
+pub spec fn Repeats.is_doubled_enter(self, key: tui.Event, now: MonotonicTime) -> Bool {
+  key is :key(:enter, _) and @last_enter is some(time) and now - time < 0.7s
 }
 
 pub fn Repeats.new() -> Repeats { Repeats {} }
@@ -24,5 +32,6 @@ pub fn Repeats.note_key(edit self, key: tui.Event, now: MonotonicTime) -> Bool {
 
   is_repeat = @watched is some(last) and last.key == key and now - last.time < quiet_time
   if is_repeat { @watch(key, now) } else { @watched = none }
+  @last_enter = if key is :key(:enter, _) { now } else { none }
   is_repeat
 }
