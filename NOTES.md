@@ -30,9 +30,9 @@ None.
   character is kept while that screen blinks or is redrawn.
 - With Alt, 1 and 2 don't answer the warning. With any modifier, the menu key is an ordinary key,
   and the menu's own keys do nothing.
-- After a key answers the warning or closes the menu, it's dropped until 0.7 seconds pass without
-  it, or another key comes. It still restarts a visit's allowance. But if the allowance is so short
-  that a warning is already up, any such key but 1 only restarts the countdown, because of rule 3.
+- A dropped key still restarts a visit's allowance. But if the allowance is so short that a warning
+  is already up, any such key but 1 only restarts the countdown, because of rule 3.
+- On an ended program's last screen, Enter with a modifier counts as Enter.
 - The menu's allowance is for the most words that it has had on the screen since the last key. Only
   a key restarts it, and only 1 or 2 ends its warning before the reset.
 - A menu that's too long keeps the marked row near its middle. One that's too narrow shortens names,

@@ -64,9 +64,17 @@ follows, and there 1 brings the session back with the menu closed. Nothing that 
 writes shows the session or puts off the reset. Until that warning comes, whoever is at the menu can
 go back to the session.
 
-After a key answers the warning or closes the menu, that key is dropped until 0.7 seconds pass
-without it, or another is pressed. So a second Enter doesn't undo "Finish my visit". A dropped key
-reaches no exhibit and begins no visit, but still restarts a visit's allowance.
+## A key that's pressed twice
+
+After a key answers the warning, closes the menu or starts an ended program again, that key is
+dropped until 0.7 seconds pass without it, or another is pressed. So a second Enter doesn't undo
+"Finish my visit".
+
+On an ended program's last screen, an Enter is dropped if it comes within 0.7 seconds of another,
+with no other key between. So doubling or holding the Enter that ends a quiz leaves its score up.
+Otherwise, a running program gets every Enter.
+
+A dropped key reaches no exhibit and begins no visit, but still restarts a visit's allowance.
 
 ## The gallery file
 
@@ -147,7 +155,8 @@ The numbers are those of the rules in NOTES.md.
    - They press 2 once the warning has been up for a second.
    - In the menu, they press Enter on "Finish my visit", or on an exhibit that has a running copy.
      The menu opens at "Back to", and only Up and Down move its mark.
-   - They press Enter on the last screen of a program that has ended.
+   - They press Enter on the last screen of a program that has ended, unless their last key was an
+     Enter less than 0.7 seconds before.
    - The allowance for their screen or menu runs out, and the warning then stays up for a whole
      countdown with no key.
 
@@ -175,7 +184,8 @@ The numbers are those of the rules in NOTES.md.
 
    The exception is a dropped key, which begins no visit and reaches no copy. A key is dropped
    exactly when it repeats, within 0.7 seconds, the key that has just answered the warning, closed
-   the menu or been dropped.
+   the menu, started a program again or been dropped, or an Enter while an ended program's last
+   screen is up.
 5. **Going back to the tours.** The warning begins at the first frame after the allowance, and the
    visit ends at the first frame after the countdown. Apart from a key, only two things put that
    off, and either can withdraw the warning:

@@ -110,8 +110,12 @@ spec fn Host.marked(self) -> Row? {
 
 spec fn Host.is_covered(self) -> Bool { @is_warning() or @marked() is not none }
 
+spec fn Host.shows_last_screen(self) -> Bool {
+  @stage is :visit(visit) and visit.instance.exit is not none and not @is_covered()
+}
+
 spec fn Host.is_dropped(self, key: tui.Event, now: MonotonicTime) -> Bool {
-  @repeats.is_repeat(key, now)
+  @repeats.is_repeat(key, now) or (@shows_last_screen() and @repeats.is_doubled_enter(key, now))
 }
 
 // The marked row, if this key is Enter and the menu is on screen.
@@ -167,7 +171,9 @@ spec fn Host.has_same_failures(self, earlier: Host) -> Bool {
 
 pub fn Host.new(gallery: Gallery, take processes: Processes, now: MonotonicTime) -> Host {
   claim result.pace == gallery.reading and result.patience == gallery.patience
-  claim result.menu_key == gallery.menu_key and result.repeats.watched is none
+  claim result.menu_key == gallery.menu_key
+    and result.repeats.watched is none
+    and result.repeats.last_enter is none
   claim every bay in result.bays { bay.repertoire.retire_after == gallery.retire_after }
 
   bays = gallery.exhibits.map(exhibit => Bay {
@@ -314,14 +320,17 @@ pub fn Host.press(edit self, key: tui.Event, now: MonotonicTime) {
     @visitor_copy() == id and Processes.start never called
   }
 
-  // The key that takes the menu or the warning away is dropped from then on, until a pause or
-  // another key. No other key is, and a dropped one changes nobody's copy.
+  // A key that takes the menu or the warning away, and Enter on an ended program's last screen, is
+  // dropped from then on, until a pause or another key. No other key is, and a dropped one changes
+  // nobody's copy.
   claim @repeats.watched
-    == if (old self).is_dropped(key, now) or ((old self).is_covered() and not @is_covered()) {
-      some(repeats.Press { key, time: now })
-    } else {
-      none
-    }
+    == if (old self).is_dropped(key, now)
+        or ((old self).is_covered() and not @is_covered())
+        or ((old self).shows_last_screen() and key is :key(:enter, _)) {
+          some(repeats.Press { key, time: now })
+        } else {
+          none
+        }
 
   claim if (old self).is_dropped(key, now) { @visitor_copy() == (old self).visitor_copy() }
 
@@ -375,7 +384,8 @@ pub fn Host.press(edit self, key: tui.Event, now: MonotonicTime) {
         and key is :key(:enter, _))
   }
 
-  if @repeats.note_key(key, now) {
+  is_last_screen = @stage is :visit(visit) and visit.is_at_last_screen()
+  if @repeats.note_key(key, is_last_screen, now) {
     if edit @stage is :visit(visit) { visit.drop_key(@processes, key, now) }
     return
   }
@@ -383,7 +393,10 @@ pub fn Host.press(edit self, key: tui.Event, now: MonotonicTime) {
   was_hidden = @is_session_hidden()
   match edit @stage {
     :welcome(_) | :tour(_) => @press_first_key(key, now)
-    :visit(visit) if visit.is_restart(key, now) => @begin_visit(key, now)
+    :visit(visit) if visit.is_restart(key, now) => {
+      @begin_visit(key, now)
+      @repeats.watch(key, now)
+    }
     :visit(visit) => match visit.chosen_row(key) {
       some(:finish) => @move_on(now)
       some(:exhibit(index)) if @bays[index].standby.can_be_chosen() => {

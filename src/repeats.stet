@@ -1,5 +1,5 @@
-// Catches a key that's pressed twice, or held down, after it has answered the warning or closed the
-// menu. It was aimed at a screen that has gone.
+// Catches a key that's pressed twice, or held down, after it has answered the warning, closed the
+// menu, or ended or restarted a program. It was aimed at a screen that has gone.
 import extra/tui
 
 const quiet_time = 700ms
@@ -26,12 +26,23 @@ pub fn Repeats.watch(edit self, key: tui.Event, now: MonotonicTime) {
   @watched = Press { key, time: now }
 }
 
-// Call this for every key. It returns whether to drop it.
-pub fn Repeats.note_key(edit self, key: tui.Event, now: MonotonicTime) -> Bool {
-  claim result == (old self).is_repeat(key, now)
+// Call this for every key. It returns whether to drop it. `is_last_screen` says that the visitor is
+// looking at a program that has ended.
+pub fn Repeats.note_key(
+  edit self,
+  key: tui.Event,
+  is_last_screen: Bool,
+  now: MonotonicTime,
+) -> Bool {
+  claim result
+    == ((old self).is_repeat(key, now)
+      or (is_last_screen and (old self).is_doubled_enter(key, now)))
 
+  is_enter = key is :key(:enter, _)
   is_repeat = @watched is some(last) and last.key == key and now - last.time < quiet_time
-  if is_repeat { @watch(key, now) } else { @watched = none }
-  @last_enter = if key is :key(:enter, _) { now } else { none }
-  is_repeat
+  is_doubled_enter = is_enter and @last_enter is some(time) and now - time < quiet_time
+  is_dropped = is_repeat or (is_last_screen and is_doubled_enter)
+  if is_dropped { @watch(key, now) } else { @watched = none }
+  @last_enter = if is_enter { now } else { none }
+  is_dropped
 }

@@ -6,7 +6,7 @@ fn dropped_after_one(presses: [(Duration, Char)]) -> List<Bool> {
   repeats.watch(:key(:char('1'), :plain), now)
   for (delay, char) in presses {
     now += delay
-    dropped.push(repeats.note_key(:key(:char(char), :plain), now))
+    dropped.push(repeats.note_key(:key(:char(char), :plain), false, now))
   }
 
   dropped
@@ -19,4 +19,20 @@ test "a key is dropped until 0.7 seconds pass without it" {
 
 test "another key ends the dropping, and isn't dropped itself" {
   expect dropped_after_one([(0s, '2'), (0s, '2'), (0s, '1')]) == [false, false, false]
+}
+
+test "a second Enter is dropped only on a last screen, and only for 0.7 seconds" {
+  is_last_screen = each(false, true)
+  delay = each(699ms, 700ms)
+  var repeats = Repeats.new()
+  expect not repeats.note_key(:key(:enter, :plain), false, start)
+  expect repeats.note_key(:key(:enter, each(:plain, :alt)), is_last_screen, start + delay)
+    == (is_last_screen and delay == 699ms)
+}
+
+test "an Enter isn't doubled if another key came between" {
+  var repeats = Repeats.new()
+  for key in [tui.Key.enter, :char('x'), :enter] {
+    expect not repeats.note_key(:key(key, :plain), true, start)
+  }
 }

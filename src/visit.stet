@@ -112,6 +112,8 @@ pub fn Visit.chosen_row(self, key: tui.Event) -> Row? {
 
 pub fn Visit.has_program_ended(self) -> Bool { @instance.exit is not none }
 
+pub fn Visit.is_at_last_screen(self) -> Bool { @has_program_ended() and not @is_hidden() }
+
 // Whether this key asks for a new visit.
 pub fn Visit.is_restart(self, key: tui.Event, now: MonotonicTime) -> Bool {
   if @attention.warned_at is some(warned) {
@@ -120,7 +122,7 @@ pub fn Visit.is_restart(self, key: tui.Event, now: MonotonicTime) -> Bool {
 
   // Only Enter restarts a program that has ended. If any key did, the rest of a name that was being
   // typed as it crashed would go into the new copy.
-  @has_program_ended() and @marked is none and key is :key(:enter, _)
+  @is_at_last_screen() and key is :key(:enter, _)
 }
 
 // What the next `judge` will find on the screen. It's for claims.
