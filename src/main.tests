@@ -1607,3 +1607,56 @@ test "a running program gets both Enters, but not a repeat of the one that start
     expect typed_into_copies() == ["Ada\r\r\u{4}", "Bo\r"]
   })
 }
+
+// An exhibit whose welcome screen has this many lines, and is printed only once.
+fn tall_welcome(height: Int) -> Script {
+  var lines = List.filled_by(height - 1, index => "Depth {index}")
+  lines.push("Welcome")
+  Script { steps: [:stdout(lines.join("\r\n")), :read_to_end] }
+}
+
+fn shrink_and_restore(host: HostProcess) {
+  host.resize(80, 10)
+  pass(500ms)
+  host.resize(80, 24)
+}
+
+test "a welcome screen is whole again after the terminal has been too short for it" {
+  (height, columns, rows) = each((14, 80, 24), (30, 120, 40))
+  with_gallery([exhibit("shaft")], [("shaft", tall_welcome(height))], host => {
+    if rows == 24 { shrink_and_restore(host) } else { host.resize(columns, rows) }
+    pass(2s)
+    for keys in ["", " "] {
+      type_after(host, 0s, keys)
+      expect screen(host, columns, rows).count("Depth") == height - 1
+    }
+
+    expect host.stderr() == ""
+  })
+}
+
+test "a resize leaves a visitor their session, and the next exhibit whole" {
+  programs = [("tally", full_tally(["Ada", "Bo"])), ("shaft", tall_welcome(14))]
+  with_gallery([plain_lamp_room, exhibit("shaft")], programs, host => {
+    type_after(host, 0s, " Ada\r")
+    shrink_and_restore(host)
+    expect_bo_to_be(host, 2)
+    type_after(host, 2s, f1 + down.repeat(3) + "\r")
+    expect screen(host).count("Depth") == 13 and host.stderr() == ""
+  })
+}
+
+test "a resize during a tour isn't held against it, and leaves nothing cut off on show" {
+  tour = `{"name": "top", "steps": [{"pause": 2}, {"expect": "Depth 0"}]}`
+  file = "\{\"retire_after\": 1, \"exhibits\": [{exhibit("shaft", [tour])}]}"
+  with_gallery_file(file, [("shaft", tall_welcome(14))], host => {
+    pass(3s)
+    expect screen(host).contains("demonstration: top")
+    shrink_and_restore(host)
+    pass(2s)
+    expect screen(host).count("Depth") == 13
+    pass(20s)
+    expect host.stderr() == ""
+    expect becomes_true(5s, () => screen(host).contains("demonstration: top"))
+  })
+}
