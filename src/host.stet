@@ -54,6 +54,11 @@ pub type Host {
     @repeats == old @repeats and (@stage is not :visit(_) or @marked() == (old self).marked())
   }
 
+  // A program needn't draw again what a resize has cut off. So every copy but a visitor's has had
+  // the terminal's present size since it started.
+  claim every bay in @bays { bay.standby.has_only_known(@processes.size) }
+  claim if @stage is :tour(showing) { showing.instance.only_size == @processes.size }
+
   // Nothing else types into a copy.
   claim every pub method except [press, advance] { Instance.press never called }
 

@@ -36,6 +36,8 @@ pub type Processes {
 pub unique type Instance {
   pub readonly id: InstanceId,
   pub readonly is_untouched: ProofOnly<Bool>,
+  // The size at which it was started, until it's given another.
+  pub readonly only_size: ProofOnly<ScreenSize?>,
   pub readonly exit: ExitStatus? = none,
   pane: tui.Pane,
 }
@@ -60,7 +62,12 @@ pub fn Processes.start(edit self, command: CommandWords, typist: Typist) -> Inst
   started = @spawn(command, id)
   if not @children.add(id, started) { panic("no serial number is used twice") }
 
-  Instance { id, is_untouched: proof_only(true), pane: tui.Pane.new(@size.columns, @size.rows, 0) }
+  Instance {
+    id,
+    is_untouched: proof_only(true),
+    only_size: proof_only(some(@size)),
+    pane: tui.Pane.new(@size.columns, @size.rows, 0),
+  }
 }
 
 fn Processes.spawn(edit self, command: CommandWords, id: InstanceId) -> exec.StartResult {
@@ -186,6 +193,7 @@ pub fn Instance.receive(edit self, edit processes: Processes, report: Report) {
 pub fn Instance.fit(edit self, processes: Processes) {
   claim @id == old @id and @is_untouched == old @is_untouched
 
+  @only_size = proof_only(if @only_size == processes.size { @only_size } else { none })
   @pane.resize(processes.size.columns, processes.size.rows)
   _ = processes.children.resize(@id, processes.size.rows, processes.size.columns)
 }

@@ -1,7 +1,7 @@
 // Keeps a fresh copy of an exhibit waiting at its welcome screen.
 import children { Children }
 import ./gallery { Exhibit }
-import ./instances { Instance, InstanceId, Processes, Report }
+import ./instances { Instance, InstanceId, Processes, Report, ScreenSize }
 import ./reading { longest_blink }
 
 // The wait before a restart doubles, so that a broken exhibit doesn't flood the log.
@@ -29,6 +29,10 @@ pub type Standby {
   }
 
 pub spec fn Standby.waiting_copy(self) -> InstanceId? { @instance?.id }
+
+pub spec fn Standby.has_only_known(self, size: ScreenSize) -> Bool {
+  if @instance is some(waiting) { waiting.only_size == size } else { true }
+}
 
 // The waiting copy, if it's running and a visitor has just seen its welcome screen, or can now.
 pub spec fn Standby.welcoming_copy(self, now: MonotonicTime) -> InstanceId? {
