@@ -21,6 +21,9 @@ None.
    later keys. Only an exhibit with `keep_first_key` is sent the key that begins a visit.
 9. Nothing that a visitor typed is left on the screen once their session is hidden or over, whatever
    else was written to the terminal before.
+10. A welcome screen is as it would be had Docent started at the present size, within 2 seconds of
+    the last resize, plus its loading time. A resize never restarts a visitor's session, and isn't
+    logged or counted as a failure.
 
 ## Other rules
 - For `keep_first_key`, a visible character is a letter, a mark, a number, punctuation or a symbol.
@@ -43,17 +46,19 @@ None.
   left shows its welcome screen for 20 seconds. One that isn't ready is skipped.
 - A tour types a key about every 150 ms, and its last screen stays for 2 seconds.
 - Any exit after a tour's welcome screen is a crash, except one with code 0 after its last key.
-- A tour that a visitor interrupts has neither failed nor finished.
+- A tour that a visitor or a resize interrupts has neither failed nor finished.
 - Nor has one whose copy never gets to the welcome screen, because it can't be started, exits or
   hangs. That's logged, and the exhibit's welcome screen stays for 20 seconds before each new try.
 - A waiting copy that dies, or isn't at its welcome screen for `patience_seconds`, is replaced after
-  a second. That delay doubles, up to a minute, while it keeps happening.
+  a second. That delay doubles, up to a minute, while it keeps happening. A resize cuts the current
+  delay short, and doesn't change the next.
 - A word is a run of letters and digits, or one wide letter, as in Chinese.
 - Text is new if, since the last key, the screen hasn't had that word or that many words. Words with
   digits only count toward the number, so clocks and looping animations don't keep a session.
 - The text that was up at the key is new once more if it goes for a second and then comes back.
 - New text that restarts the allowance also withdraws the warning. It does neither behind the menu
   or its warning, or once a key has restarted the countdown.
+- After a resize with nobody there, the exhibit on show begins its turn again.
 - A resize during the warning doesn't withdraw it. There and in the menu, it reaches the session
   only if that comes back.
 - Ctrl-C, Ctrl-Z, Ctrl-\ and Ctrl-S are ordinary keys, unless an exhibit turns their meanings on.

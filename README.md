@@ -17,6 +17,10 @@ Docent wipes the screen whenever a visit, the menu or the warning begins or ends
 In between, it paints over the whole screen every 4 seconds, without flicker. So neither a system
 message nor a reset of the terminal leaves its mark for long.
 
+When the terminal is resized, a visitor's session is fitted to it. The waiting copies are replaced a
+second after the last resize, and count as loading until they're ready, so that no welcome screen
+stays cut off. A tour that's playing is given up, and that isn't held against it.
+
 ## The first key
 
 The key that begins a visit is thrown away, unless the exhibit on show has `keep_first_key` on. Turn
@@ -198,10 +202,10 @@ The numbers are those of the rules in NOTES.md.
    follow the welcome screen, are only tested.
 6. **Retirement.** A retired tour is never begun. A tour's count of failures rises by one when it
    crashes or loses its place, and is cleared when it finishes. Nothing else changes it, including
-   a visitor, another tour or a copy that never got to its welcome screen. A tour crashes only if
-   its program ended, other than cleanly after the last key. It loses its place only if the text
-   that it expects isn't there when its wait runs out. That this wait is `patience_seconds` long is
-   only tested, as is turning a tour's steps into keys and waits.
+   a visitor, a resize, another tour or a copy that never got to its welcome screen. A tour crashes
+   only if its program ended, other than cleanly after the last key. It loses its place only if the
+   text that it expects isn't there when its wait runs out. That this wait is `patience_seconds`
+   long is only tested, as is turning a tour's steps into keys and waits.
 7. **Homes.** That a home goes whatever its permissions, and nothing outside it changes, is only
    tested. Mounts in a home are tested only on a simulated disk.
 8. **A kept character.** A first key is sent exactly when it counts as visible, and the exhibit on
@@ -209,6 +213,9 @@ The numbers are those of the rules in NOTES.md.
    later key, and only to that copy, which becomes the visitor's. Space, named keys such as Enter,
    and keys with Ctrl or Alt never count as visible. Which other characters do is only tested.
 9. **The real screen.** That it's wiped and mended after others have written to it is only tested.
+10. **Resizes.** Every waiting copy and every tour has had the present size since it started. A
+    resize takes no visitor's copy away, and logs nothing. Noticing a resize, and how soon the new
+    copies come, are only tested.
 
 The proofs are about Docent's decisions. The rules also rely on these jobs, which are only tested:
 

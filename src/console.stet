@@ -59,7 +59,7 @@ fn serve(edit host: Host, edit clock: HostClock, screen: Screen) {
     UnfinishedLine.resume()
     host.receive()
     if was_resized {
-      host.resize(exhibit_size(screen))
+      host.resize(exhibit_size(screen), clock.now)
       painter.invalidate()
     }
 

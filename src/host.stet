@@ -211,19 +211,20 @@ pub fn Host.receive(edit self) {
   }
 }
 
-pub fn Host.resize(edit self, size: ScreenSize) {
+// Only a visitor's copy is fitted to a new size. The others are replaced, which interrupts a tour.
+pub fn Host.resize(edit self, size: ScreenSize, now: MonotonicTime) {
+  claim never uses Log
+
   // Only its own program changes a hidden screen, so nothing else can pass for new text there.
   claim if old @stage is :visit(earlier) and (old self).is_covered() {
     @stage is :visit(visit) and identical(visit, earlier)
   }
 
+  if size == @processes.size { return }
+  if @stage is not :visit(_) { @set_stage(:welcome(now)) }
+  for edit bay in @bays { bay.standby.start_afresh(edit @processes, now) }
   @processes.size = size
-  for edit bay in @bays { bay.standby.fit(@processes) }
-  match edit @stage {
-    :welcome(_) => {}
-    :tour(showing) => showing.fit(@processes)
-    :visit(visit) => visit.fit(@processes)
-  }
+  if edit @stage is :visit(visit) { visit.fit(@processes) }
 }
 
 // Takes a key from the real keyboard. The one that begins a visit isn't passed on, unless it's a
@@ -568,6 +569,7 @@ fn Bay.record(edit self, tour: Size, outcome: Outcome) {
 // The copy that was on stage is never used again.
 fn Host.set_stage(edit self, take next: Stage) {
   proved require if next is :visit(visit) { visit.attention.pace == @pace }
+  proved require if next is :tour(showing) { showing.instance.only_size == @processes.size }
 
   match take replace(edit @stage, next) {
     :welcome(_) => {}

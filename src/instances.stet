@@ -26,7 +26,7 @@ pub type Processes {
   children: Children<InstanceId>,
   homes: Homes,
   gallery_folder: Text,
-  // The size of every copy's screen. Call `Instance.fit` on each after changing it.
+  // The size of every copy's screen. After changing it, fit or replace each of them.
   pub size: ScreenSize,
   started_count: Int = 0,
 }

@@ -80,12 +80,16 @@ test "a terminal with no working exhibit says so, and recovers" {
   })
 }
 
-test "a resize reaches the waiting copy, less the bar's row" {
+fn has_started_last_copy_at(columns: Int, rows: Int) -> Bool {
+  Exec.start_settings.last() is some(start) and start.columns == columns and start.rows == rows
+}
+
+test "after a resize, the waiting copy has the new size, less the bar's row" {
   with_gallery([exhibit("brine")], [("brine", program("brine"))], host => {
     for (columns, rows, exhibit_rows) in [(1, 1, 1), (100, 30, 29)] {
       host.resize(columns, rows)
-      pass(1s)
-      expect Exec.resize(rows: exhibit_rows, columns: columns) called
+      pass(2s)
+      expect has_started_last_copy_at(columns, exhibit_rows)
     }
 
     expect host.exit_code() is none
@@ -193,14 +197,23 @@ test "a slow exhibit and its tour get the patience that the operator set" {
   })
 }
 
-test "a resize reaches the copy on stage too" {
-  keys = each("", " ")
+test "a resize reaches a visitor's copy at once" {
   with_gallery([exhibit("brine", [pump_tour])], [("brine", pumps())], host => {
-    host.type_text(keys)
+    host.type_text(" ")
     pass(2.5s)
     host.resize(100, 30)
     pass(100ms)
-    expect Exec.calls.size == 2 and Exec.resize(rows: 29, columns: 100).calls.size == 2
+    expect Exec.calls.size == 2 and Exec.resize(rows: 29, columns: 100).calls.size == 1
+  })
+}
+
+test "a tour that a resize interrupts is played again at the new size" {
+  with_gallery([exhibit("brine", [pump_tour])], [("brine", pumps())], host => {
+    pass(2.5s)
+    host.resize(100, 30)
+    pass(4s)
+    expect screen(host).contains("Pumping") and has_started_last_copy_at(100, 29)
+    expect Exec.calls.size == 4 and Exec.stdin_of(3) == "###"
   })
 }
 
@@ -466,10 +479,10 @@ test "a resize at the warning reaches the session as it comes back, by 1 or by n
     pass(24s)
     host.resize(100, 30)
     pass(1s)
-    expect Exec.resize(rows: 29, columns: 100).calls.size == 1
+    expect Exec.resize never called
     if each(true, false) { type_after(host, 0s, "1") } else { pass(5.2s) }
     expect screen(host).contains("Hello Ada")
-    expect Exec.resize(rows: 29, columns: 100).calls.size == 2
+    expect Exec.resize(rows: 29, columns: 100).calls.size == 1
   })
 }
 
@@ -789,9 +802,9 @@ test "a resize in the menu reaches the session only as it comes back" {
     type_after(host, 1s, f1)
     host.resize(100, 30)
     pass(1s)
-    expect Exec.resize(rows: 29, columns: 100).calls.size == 1
+    expect Exec.resize never called
     type_after(host, 0s, "\r")
-    expect Exec.resize(rows: 29, columns: 100).calls.size == 2
+    expect Exec.resize(rows: 29, columns: 100).calls.size == 1
   })
 }
 
@@ -853,12 +866,14 @@ test "a resize that would show more of the menu doesn't withdraw its warning" {
   exhibits = List.filled_by(12, _ => exhibit("brine"))
   with_brisk_gallery(exhibits, [("brine", program("brine"))], host => {
     host.resize(80, 3)
-    type_after(host, 100ms, f1)
+    type_after(host, 2s, f1)
     pass(3s)
     host.resize(80, 24)
-    pass(100ms)
+
+    // The next frame waits until the fake disk has removed the 12 waiting copies' homes.
+    pass(300ms)
     expect screen(host).contains("2 seconds")
-    pass(2.1s)
+    pass(1.9s)
     expect screen(host).contains("Press any key to begin")
   })
 }
@@ -1023,9 +1038,12 @@ test "Tab can be the menu key, and the last of 40 exhibits can be chosen on a sh
   with_gallery_file(file, names.map(name => (name[..], program(name))), host => {
     host.resize(80, 10)
     pass(4s)
-    expect Exec.stdin_of(40) == "\t" and screen(host, 80, 10).contains("demonstration: tabs")
+
+    // The resize has replaced the first 40 copies.
+    expect Exec.stdin_of(80) == "\t" and screen(host, 80, 10).contains("demonstration: tabs")
     type_after(host, 0s, " {f1}")
-    expect screen(host, 80, 10).contains("Tab: finish or change exhibit") and Exec.stdin_of(0) == f1
+    expect screen(host, 80, 10).contains("Tab: finish or change exhibit")
+      and Exec.stdin_of(40) == f1
     type_after(host, 100ms, "\t")
     expect menu_rows(screen(host, 80, 10)).last() == "(more below)"
     type_after(host, 0s, down.repeat(41))
@@ -1033,11 +1051,11 @@ test "Tab can be the menu key, and the last of 40 exhibits can be chosen on a sh
       == ["(more above)", "level37", "level38", "level39", "> level40"]
 
     host.resize(80, 7)
-    pass(300ms)
+    pass(2s)
     expect menu_rows(screen(host, 80, 7)) == ["(more above)", "> level40"]
     type_after(host, 0s, "\rAda")
     expect screen(host, 80, 7).contains("Welcome to level40")
-    expect Exec.stdin_of(39) == "Ada" and Exec.stdin_of(0) == f1
+    expect Exec.stdin_of(Exec.calls.size - 2) == "Ada" and Exec.stdin_of(40) == f1
   })
 }
 
@@ -1658,5 +1676,29 @@ test "a resize during a tour isn't held against it, and leaves nothing cut off o
     pass(20s)
     expect host.stderr() == ""
     expect becomes_true(5s, () => screen(host).contains("demonstration: top"))
+  })
+}
+
+test "many resizes start only one new copy, and one to the same size starts none" {
+  with_gallery([exhibit("brine")], [("brine", program("brine"))], host => {
+    for rows in 5..=24 {
+      host.resize(80, rows)
+      pass(200ms)
+    }
+
+    pass(1.8s)
+    host.resize(80, 24)
+    pass(100ms)
+    expect screen(host).contains("Welcome") and Exec.calls.size == 2
+  })
+}
+
+test "an exhibit that failed at the old size is tried again within 2 seconds of a resize" {
+  with_gallery([exhibit("brine")], [("brine", Script { code: 1 })], host => {
+    pass(40s)
+    Exec.register("brine", program("brine"))
+    host.resize(100, 30)
+    pass(2s)
+    expect screen(host, 100, 30).contains("Welcome")
   })
 }

@@ -52,6 +52,4 @@ pub fn Showing.receive(edit self, edit processes: Processes, report: Report) {
   @instance.receive(edit processes, report)
 }
 
-pub fn Showing.fit(edit self, processes: Processes) { @instance.fit(processes) }
-
 pub fn Showing.end(take self, edit processes: Processes) { processes.kill(take @instance) }

@@ -8,6 +8,9 @@ import ./reading { longest_blink }
 const first_retry_delay = 1s
 const max_retry_delay = 1m
 
+// A window that's being dragged has many sizes, and only the last is worth starting a copy for.
+const settling_time = 1s
+
 pub type Standby {
   pub readonly exhibit: Exhibit,
   patience: Duration,
@@ -77,6 +80,10 @@ pub fn Standby.tend(edit self, edit processes: Processes, now: MonotonicTime) {
     @waiting_copy() == waiting.id and @welcome_last_seen == now and @can_be_chosen()
   }
 
+  // A new copy has the present size.
+  claim processes.size == old processes.size
+  claim if (old self).has_only_known(processes.size) { @has_only_known(processes.size) }
+
   // The menu offers no copy that a visitor would have to wait for.
   claim if @can_be_chosen() { @welcoming_copy(now) is not none }
 
@@ -119,8 +126,11 @@ pub fn Standby.receive(edit self, edit processes: Processes, report: Report) {
   if edit @instance is some(waiting) { waiting.receive(edit processes, report) }
 }
 
-pub fn Standby.fit(edit self, processes: Processes) {
-  if edit @instance is some(waiting) { waiting.fit(processes) }
+// Call this after a resize. It also cuts short the wait after a failure, since the old size may
+// have been the cause.
+pub fn Standby.start_afresh(edit self, edit processes: Processes, now: MonotonicTime) {
+  @discard(edit processes)
+  @start_time = now + settling_time
 }
 
 fn Standby.shows_welcome(self) -> Bool {
