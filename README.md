@@ -136,12 +136,28 @@ share whatever that names.
 - An exhibit says "(not ready)" in the menu once its waiting copy has left its welcome screen for a
   second, so turn off an exhibit's own screen saver. This can outlast `patience_seconds`, since the
   wait before each new copy doubles, up to a minute. With the default of 10 and a saver that starts
-  after 5 seconds, the gaps grow to 17 seconds within a minute and a half.
+  after 5 seconds, the gaps grow to 17 seconds within a minute and a half. A screen saver stops the
+  exhibit's tours too, for up to a minute at a time.
 - Docent never waits for its log. A line that the log has no room for, as when nobody reads its
-  pipe, is lost whole. If the log is Docent's own terminal, its first 4 KB are shown as Docent stops.
+  pipe, is lost whole. If the log is Docent's own terminal, just its first 4 KB are shown, as Docent
+  stops.
 - A restart forgets which tours were retired, which is how a mended tour gets another chance.
 - A page isn't new if only its figures have changed, since it can't be told from a clock. So slides
   with the same labels share one allowance, and the warning can cover one that has just appeared.
+  The same goes for a slide whose words were all on earlier ones, as is soon so in Japanese kana.
+- With `keep_first_key`, a copy that's still loading signs Ada in as "da". And a 2 that comes just
+  after the countdown has run out is kept, as the start of a name.
+- "Press Enter to start again" gives another exhibit if this one's next copy isn't ready yet.
+- A resize can cut off the top of a visitor's own screen, until their program draws it again.
+- Ctrl-C ends an exhibit that turns its meaning on, as Python's curses does by default.
+- A `welcome` or an `expect` is never found if it wraps across rows, or has a tab or an invisible
+  right-to-left mark. The exhibit is then never ready, or the tour is retired.
+- A crash during a visit isn't logged.
+- If the work folder is removed, copies that are already waiting lose their homes, and the next
+  visitor may see errors. So keep it away from cleanup jobs.
+- Any byte from the terminal counts as a key, so a noisy line can begin a visit or keep one in view.
+- The terminal has to use UTF-8. An exhibit's bell, screen flash and blinking text are dropped, and
+  one that draws slowly may flicker.
 - Docent isn't meant for slow lines. Time spent sending to the terminal isn't counted, so a
   full-screen animation stretches an allowance and a tour's pauses, about 4 times at 115,200 baud.
 - The terminal needn't confirm that it showed the warning. One that freezes without holding up its
@@ -159,8 +175,8 @@ The numbers are those of the rules in NOTES.md.
    - They press 2 once the warning has been up for a second.
    - In the menu, they press Enter on "Finish my visit", or on an exhibit that has a running copy.
      The menu opens at "Back to", and only Up and Down move its mark.
-   - They press Enter on the last screen of a program that has ended, unless their last key was an
-     Enter less than 0.7 seconds before.
+   - They press Enter on the last screen of a program that has ended, unless their last key was
+     an Enter less than 0.7 seconds before.
    - The allowance for their screen or menu runs out, and the warning then stays up for a whole
      countdown with no key.
 
@@ -187,9 +203,9 @@ The numbers are those of the rules in NOTES.md.
    program to start. Having one ready in time, and how soon it's drawn, are only tested.
 
    The exception is a dropped key, which begins no visit and reaches no copy. A key is dropped
-   exactly when it repeats, within 0.7 seconds, the key that has just answered the warning, closed
-   the menu, started a program again or been dropped, or an Enter while an ended program's last
-   screen is up.
+   when it repeats, within 0.7 seconds, the key that has just answered the warning, closed
+   the menu, started a program again or been dropped. The one other case is an Enter on an ended
+   program's last screen, when the key before it was an Enter less than 0.7 seconds earlier.
 5. **Going back to the tours.** The warning begins at the first frame after the allowance, and the
    visit ends at the first frame after the countdown. Apart from a key, only two things put that
    off, and either can withdraw the warning:
