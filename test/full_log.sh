@@ -68,7 +68,5 @@ wait_for not is_running "$host"
 echo "On the host's own terminal, lines are kept until it stops."
 log_to '&1'
 abandon_a_visit
-terminal set-option remain-on-exit on
-kill "$host"
-wait_for shows 'Pane is dead'
+stop_host_and_keep_screen
 check shows 'the waiting copy of Pump exited with code 0; starting another in 1s'

@@ -37,3 +37,12 @@ wait_for() {
   done
   check "$@"
 }
+
+is_terminal_closed() { [ "$(terminal display-message -p '#{pane_dead}')" = 1 ]; }
+
+stop_host_and_keep_screen() {
+  terminal set-option remain-on-exit on
+  kill "$host"
+  wait_for not is_running "$host"
+  wait_for is_terminal_closed
+}

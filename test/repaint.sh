@@ -53,8 +53,6 @@ wait_for shows 'Flo is on shift'
 write_outside '\033[?1049l'
 press Gus Enter
 wait_for shows 'Gus is on shift'
-terminal set-option remain-on-exit on
-kill "$host"
-wait_for shows 'Pane is dead'
+stop_host_and_keep_screen
 check not shows 'on shift'
 check test ! -s log
