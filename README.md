@@ -167,8 +167,6 @@ share whatever that names.
 
 ## What's proved
 
-The numbers are those of the rules in NOTES.md.
-
 1. **Scripted keys.** A tour's keys are sent only to a copy that was started for a tour, and a
    visitor is never given such a copy. A visitor's copy gets keys only from the keyboard.
 2. **Resets.** While Docent runs, a visitor loses their copy in only four ways:
