@@ -21,13 +21,23 @@ fn exhibit(name: Str, tours: [Str] = []) -> Text {
     """
 }
 
+// Adds a field, such as `"tours": []`, to a JSON object.
+fn with_field(object: Str, field: Str) -> Text { "\{{field}, {object[1..]}" }
+
 fn with_keep_first_key(entry: Str, value: Str = "true") -> Text {
-  "\{\"keep_first_key\": {value}, {entry[1..]}"
+  with_field(entry, "\"keep_first_key\": {value}")
+}
+
+// Each setting is a field of the file, such as `"retire_after": 1`.
+fn gallery_file(exhibits: [Text], settings: [Str] = []) -> Text {
+  var file = "\{\"exhibits\": [{exhibits.join(",")}]}"
+  for setting in settings { file = with_field(file, setting) }
+  file
 }
 
 // Starts the host on a terminal, and lets it run for a second.
 fn with_gallery(exhibits: [Text], programs: [(Str, Script)], scene: fn(HostProcess)) {
-  with_gallery_file("\{\"exhibits\": [{exhibits.join(",")}]}", programs, scene)
+  with_gallery_file(gallery_file(exhibits), programs, scene)
 }
 
 fn with_gallery_file(
@@ -106,12 +116,15 @@ test "a second host is refused, and SIGTERM stops the first" {
   })
 }
 
-test "a mistake in the gallery file is named" {
-  file = "\{\"exhibits\": [{exhibit("brine")}], \"retire_afterr\": 1}"
+fn expect_refusal(file: Str, reason: Str) {
   scenarios.run(main, autostart: false, files: [("gallery.json", file.bytes)], () => {
     result = run_command("gallery.json --work work")
-    expect result.exit_code == 2 and result.stderr.contains("retire_afterr")
+    expect result.exit_code == 2 and result.stderr.contains(reason)
   })
+}
+
+test "a mistake in the gallery file is named" {
+  expect_refusal(gallery_file([exhibit("brine")], [`"retire_afterr": 1`]), "retire_afterr")
 }
 
 const pump_tour = `{"name": "pumps", "steps": [{"type": "###"}, {"expect": "Pumping"}]}`
@@ -178,7 +191,7 @@ test "an exhibit that's out of order doesn't lose its tours" {
 }
 
 test "a slow exhibit and its tour get the patience that the operator set" {
-  file = "\{\"patience_seconds\": 20, \"exhibits\": [{exhibit("brine", [pump_tour])}]}"
+  file = gallery_file([exhibit("brine", [pump_tour])], [`"patience_seconds": 20`])
   slow = Script {
     steps: [
       :sleep(19s),
@@ -317,21 +330,22 @@ test "all of a first key is dropped, and control keys don't stop the host" {
 const warning = "Are you still there?"
 
 // Begins a visit, in which the visitor signs a guestbook whose program then takes these steps.
-// That leaves five words on the screen, which have an allowance of 23 seconds.
-fn with_signed_guestbook(steps: List<ScriptStep>, scene: fn(HostProcess)) {
+// That leaves five words on the screen, which by default have an allowance of 23 seconds.
+fn with_signed_guestbook(steps: List<ScriptStep>, settings: [Str] = [], scene: fn(HostProcess)) {
   signing: List<ScriptStep> = [
     :stdout("Welcome, sign here\r\n"),
     :read_until("Ada"),
     :stdout("Hello Ada"),
   ]
-  with_gallery([exhibit("book")], [("book", Script { steps: signing + steps })], host => {
+  file = gallery_file([exhibit("book")], settings)
+  with_gallery_file(file, [("book", Script { steps: signing + steps })], host => {
     host.type_text(" Ada")
     scene(host)
   })
 }
 
 test "an abandoned session is warned and then reset, and the next visitor sees none of it" {
-  with_signed_guestbook([:read_to_end], host => {
+  with_signed_guestbook([:read_to_end], scene: host => {
     pass(22.9s)
     expect screen(host).contains("Hello Ada")
     shown_to_first = host.terminal_output().size
@@ -343,12 +357,12 @@ test "an abandoned session is warned and then reset, and the next visitor sees n
     expect screen(host).contains("Press any key to begin") and Exec.signals.has(:kill)
     host.type_text(" Bo")
     pass(1s)
-    expect Exec.stdin_of(1) == "Bo" and not host.terminal_output()[shown_to_first..].contains("Ada")
+    expect Exec.stdin_of(1) == "Bo" and not drawn_since(host, shown_to_first).contains("Ada")
   })
 }
 
 test "someone who arrives at the warning and presses Space sees nothing of the last visit" {
-  with_signed_guestbook([:read_to_end], host => {
+  with_signed_guestbook([:read_to_end], scene: host => {
     pass(30s)
     expect screen(host).contains(warning)
     host.type_text(" ")
@@ -359,7 +373,7 @@ test "someone who arrives at the warning and presses Space sees nothing of the l
 
 test "only 1 brings the session back, and no key at the warning is typed into the exhibit" {
   key = each("q", "\r", "\t", "\u{3}", "\u{1b}", "\u{1b}[99~", "\u{1b}1", "\u{1b}2")
-  with_signed_guestbook([:read_to_end], host => {
+  with_signed_guestbook([:read_to_end], scene: host => {
     for _ in 0..2 {
       pass(37s)
       expect screen(host).contains(warning)
@@ -374,7 +388,7 @@ test "only 1 brings the session back, and no key at the warning is typed into th
 }
 
 test "a key that's still arriving as the warning ends starts its countdown again" {
-  with_signed_guestbook([:read_to_end], host => {
+  with_signed_guestbook([:read_to_end], scene: host => {
     pass(37.8s)
     host.type_text("\u{1b}[1")
     pass(800ms)
@@ -437,7 +451,7 @@ test "a key at the warning counts while the disk is stalled" {
 }
 
 test "a long page that comes by itself gets its own allowance" {
-  with_signed_guestbook([:sleep(30s), :stdout(" salt".repeat(10)), :read_to_end], host => {
+  with_signed_guestbook([:sleep(30s), :stdout(" salt".repeat(10)), :read_to_end], scene: host => {
     pass(29s)
     expect screen(host).contains(warning)
     pass(29.9s)
@@ -448,7 +462,7 @@ test "a long page that comes by itself gets its own allowance" {
 }
 
 test "neither old text nor new withdraws a warning that a key has left up" {
-  with_signed_guestbook([:sleep(45s), :stdout(" salt"), :read_to_end], host => {
+  with_signed_guestbook([:sleep(45s), :stdout(" salt"), :read_to_end], scene: host => {
     pass(35s)
     host.type_text("q")
     pass(9.9s)
@@ -460,7 +474,7 @@ test "neither old text nor new withdraws a warning that a key has left up" {
 
 test "a resize at the warning doesn't bring the session back" {
   (columns, rows) = each((12, 24), (1, 1))
-  with_signed_guestbook([:read_to_end], host => {
+  with_signed_guestbook([:read_to_end], scene: host => {
     pass(24s)
     for (new_columns, new_rows) in [(columns, rows), (80, 24)] {
       host.resize(new_columns, new_rows)
@@ -475,7 +489,7 @@ test "a resize at the warning doesn't bring the session back" {
 }
 
 test "a resize at the warning reaches the session as it comes back, by 1 or by new text" {
-  with_signed_guestbook([:sleep(30s), :stdout(" salt"), :read_to_end], host => {
+  with_signed_guestbook([:sleep(30s), :stdout(" salt"), :read_to_end], scene: host => {
     pass(24s)
     host.resize(100, 30)
     pass(1s)
@@ -495,7 +509,7 @@ test "slides that a visitor plays again get their allowances again" {
     :stdout("\u{1b}[5H\u{1b}[K"),
     :read_until("r"),
   ]
-  with_signed_guestbook(slides + slides, host => {
+  with_signed_guestbook(slides + slides, scene: host => {
     pass(12s)
     host.type_text("r")
     pass(33.5s)
@@ -513,7 +527,7 @@ test "the slide from which a visitor plays them again gets its allowance too" {
     :stdout("\u{1b}[5Hgypsum"),
     :read_until("r"),
   ]
-  with_signed_guestbook(slides + slides, host => {
+  with_signed_guestbook(slides + slides, scene: host => {
     pass(22s)
     host.type_text("r")
     pass(43.5s)
@@ -526,14 +540,14 @@ test "the slide from which a visitor plays them again gets its allowance too" {
 test "a ticking clock doesn't keep a session" {
   var ticks = List<ScriptStep>()
   for second in 0..100 { ticks.extend([:stdout("\u{1b}[5H{second}"), :sleep(1s)]) }
-  with_signed_guestbook(ticks, host => {
+  with_signed_guestbook(ticks, scene: host => {
     pass(40s)
     expect screen(host).contains("Press any key to begin")
   })
 }
 
 test "the last screen of a program that has ended gets its allowance and its warning" {
-  with_signed_guestbook([], host => {
+  with_signed_guestbook([], scene: host => {
     pass(22s)
     expect screen(host).contains("Hello Ada") and screen(host).contains("Press Enter")
     pass(15s)
@@ -544,7 +558,7 @@ test "the last screen of a program that has ended gets its allowance and its war
 }
 
 test "Enter restarts a program that has ended, without what was typed meanwhile" {
-  with_signed_guestbook([], host => {
+  with_signed_guestbook([], scene: host => {
     pass(1s)
     host.type_text(" Lovelace\rBo")
     pass(1s)
@@ -552,12 +566,7 @@ test "Enter restarts a program that has ended, without what was typed meanwhile"
   })
 }
 
-const lamp_room = """
-  \{
-    "reading": \{"base_seconds": 1, "words_per_minute": 6000, "warning_seconds": 3},
-    "exhibits": [\{"name": "The lamp room", "command": ["tally"], "welcome": "Your name:"}]
-  }
-  """
+const lamp_room = `{"name": "The lamp room", "command": ["tally"], "welcome": "Your name:"}`
 
 fn sign_in(name: Str, number: Int) -> List<ScriptStep> {
   [:read_until("{name}\r"), :stdout("( No. {number} ) {name} is on shift.\r\nYour name: ")]
@@ -576,7 +585,8 @@ fn at_lamp_room_warning(has_ended: Bool = false, scene: fn(HostProcess, Str)) {
     sign_in("Bo", 2) + [:read_to_end]
   }
 
-  with_gallery_file(lamp_room, [("tally", tally(sign_in("Ada", 1) + rest))], host => {
+  file = gallery_file([lamp_room], [quick_pace(base_seconds: "1")])
+  with_gallery_file(file, [("tally", tally(sign_in("Ada", 1) + rest))], host => {
     Exec.register("tally", tally(sign_in("Bo", 1) + [:read_to_end]))
     host.type_text(if has_ended { " Ada\r\u{4}" } else { " Ada\r" })
     pass(500ms)
@@ -711,7 +721,7 @@ test "a dropped key restarts the allowance" {
 }
 
 test "a 2 that's held down through the next warning neither answers it nor gets past it" {
-  file = lamp_room.replace(`"base_seconds": 1`, `"base_seconds": 0.1`)
+  file = gallery_file([lamp_room], [quick_pace(base_seconds: "0.1")])
   with_gallery_file(file, [("tally", tally([:read_to_end]))], host => {
     host.type_text(" ")
     pass(1s)
@@ -733,11 +743,15 @@ const down = "\u{1b}[B"
 const escape = "\u{1b}"
 const menu_heading = "Where next?"
 
-const brisk_reading =
-  `"reading": {"base_seconds": 2, "words_per_minute": 6000, "warning_seconds": 3}`
+// A setting that gives each word 10 ms, and the warning 3 seconds.
+fn quick_pace(base_seconds: Str = "2") -> Text {
+  """
+    "reading": \{"base_seconds": {base_seconds}, "words_per_minute": 6000, "warning_seconds": 3}
+    """
+}
 
-fn with_brisk_gallery(exhibits: [Text], programs: [(Str, Script)], scene: fn(HostProcess)) {
-  with_gallery_file("\{{brisk_reading}, \"exhibits\": [{exhibits.join(",")}]}", programs, scene)
+fn with_quick_gallery(exhibits: [Text], programs: [(Str, Script)], scene: fn(HostProcess)) {
+  with_gallery_file(gallery_file(exhibits, [quick_pace()]), programs, scene)
 }
 
 // The menu's rows, as they're shown between its heading and its help.
@@ -760,7 +774,7 @@ test "as a first key, the menu key begins a visit with the menu open" {
 
 test "the menu hides the session and keeps its keys, and Back or Esc shows it as it was" {
   has_ended = each(false, true)
-  with_signed_guestbook(if has_ended { [] } else { [:read_to_end] }, host => {
+  with_signed_guestbook(if has_ended { [] } else { [:read_to_end] }, scene: host => {
     pass(1s)
     last_screen = screen(host)
     expect last_screen.contains(menu_hint) and last_screen.contains("Press Enter") == has_ended
@@ -778,7 +792,7 @@ test "the menu hides the session and keeps its keys, and Back or Esc shows it as
 }
 
 test "Back starts the session's allowance again" {
-  with_signed_guestbook([:read_to_end], host => {
+  with_signed_guestbook([:read_to_end], scene: host => {
     type_after(host, 20s, f1)
     type_after(host, 20s, "\r")
     pass(22.9s)
@@ -798,7 +812,7 @@ test "the menu key doesn't answer the warning" {
 }
 
 test "a resize in the menu reaches the session only as it comes back" {
-  with_signed_guestbook([:read_to_end], host => {
+  with_signed_guestbook([:read_to_end], scene: host => {
     type_after(host, 1s, f1)
     host.resize(100, 30)
     pass(1s)
@@ -819,7 +833,7 @@ fn at_chatty_menu(scene: fn(HostProcess, Size)) {
     steps.extend([:stdout(" salt{"y".repeat(count)}"), :sleep(200ms)])
   }
 
-  with_brisk_gallery([exhibit("chat")], [("chat", program("chat", steps))], host => {
+  with_quick_gallery([exhibit("chat")], [("chat", program("chat", steps))], host => {
     host.type_text(" x")
     pass(1.1s)
     expect screen(host).contains("saltyyyy")
@@ -864,7 +878,7 @@ test "every key restarts the menu's allowance" {
 
 test "a resize that would show more of the menu doesn't withdraw its warning" {
   exhibits = List.filled_by(12, _ => exhibit("brine"))
-  with_brisk_gallery(exhibits, [("brine", program("brine"))], host => {
+  with_quick_gallery(exhibits, [("brine", program("brine"))], host => {
     host.resize(80, 3)
     type_after(host, 2s, f1)
     pass(3s)
@@ -879,33 +893,31 @@ test "a resize that would show more of the menu doesn't withdraw its warning" {
 }
 
 test "a menu key that isn't one of the choices is refused" {
-  file = "\{\"menu_key\": \"{each("m", "enter")}\", \"exhibits\": [{exhibit("brine")}]}"
-  scenarios.run(main, autostart: false, files: [("gallery.json", file.bytes)], () => {
-    result = run_command("gallery.json --work work")
-    expect result.exit_code == 2 and result.stderr.contains("f11, f12, home or tab")
-  })
+  setting = each(`"menu_key": "m"`, `"menu_key": "enter"`)
+  expect_refusal(gallery_file([exhibit("brine")], [setting]), "f11, f12, home or tab")
 }
 
 test "a keep_first_key that isn't true or false is refused" {
   value = each(`"yes"`, "1", "0", `"true"`, "null", "[]")
-  file = "\{\"exhibits\": [{with_keep_first_key(exhibit("brine"), value)}]}"
-  scenarios.run(main, autostart: false, files: [("gallery.json", file.bytes)], () => {
-    result = run_command("gallery.json --work work")
-    expect result.exit_code == 2 and result.stderr.contains("keep_first_key")
-  })
+  expect_refusal(gallery_file([with_keep_first_key(exhibit("brine"), value)]), "keep_first_key")
 }
 
-const demo_exhibits = [
+const demo_shaft: Text =
   `{"name": "Down the shaft", "command": ["descent"], "welcome": "Choose a level", "tours": [`
     + `{"name": "the old sea", `
-    + `"steps": [{"press": "1"}, {"expect": "shallow sea"}, {"pause": 12}]}]}`,
-  `{"name": "The lamp room", "command": ["tally"], "welcome": "Your name:", `
-    + `"keep_first_key": true, "tours": [{"name": "signing in", `
-    + `"steps": [{"type": "Kinga"}, {"press": "enter"}, {"expect": "No. 1"}, {"pause": 2}]}]}`,
-]
+    + `"steps": [{"press": "1"}, {"expect": "shallow sea"}, {"pause": 12}]}]}`
 
-// Case 1 of the menu's ticket: Ada interrupts a tour, chooses the lamp room and signs in. The scene
-// is given her screen. Any more exhibits exit as they start.
+// As in the demo, the lamp room keeps the first key, and has a tour.
+const demo_lamp_room = with_field(
+  with_keep_first_key(lamp_room),
+  `"tours": [{"name": "signing in", `
+    + `"steps": [{"type": "Kinga"}, {"press": "enter"}, {"expect": "No. 1"}, {"pause": 2}]}]`,
+)
+
+const demo_exhibits: List<Text> = [demo_shaft, demo_lamp_room]
+
+// Ada interrupts a tour, chooses the lamp room and signs in. The scene is given her screen. Any
+// more exhibits exit as they start.
 fn with_ada_signed_in(more_exhibits: [Text] = [], scene: fn(HostProcess, Str)) {
   descent: List<ScriptStep> = [
     :stdout("Choose a level"),
@@ -919,7 +931,7 @@ fn with_ada_signed_in(more_exhibits: [Text] = [], scene: fn(HostProcess, Str)) {
     ("pump", Script {}),
   ]
 
-  with_brisk_gallery(demo_exhibits + more_exhibits, programs, host => {
+  with_quick_gallery(demo_exhibits + more_exhibits, programs, host => {
     Exec.register("tally", tally(sign_in("Bo", 1) + [:read_to_end]))
     pass(3s)
     expect words_on(host).ends_with("demonstration: the old sea Press any key to begin")
@@ -1033,8 +1045,8 @@ test "Enter at the menu's warning chooses nothing" {
 test "Tab can be the menu key, and the last of 40 exhibits can be chosen on a short terminal" {
   tabs_tour = `{"name": "tabs", "steps": [{"press": "tab"}, {"pause": 9}]}`
   names = List.filled_by(40, index => "level{index + 1}")
-  exhibits = names.map(name => exhibit(name, [tabs_tour])).join(",")
-  file = "\{\"menu_key\": \"tab\", {brisk_reading}, \"exhibits\": [{exhibits}]}"
+  exhibits = names.map(name => exhibit(name, [tabs_tour]))
+  file = gallery_file(exhibits, [`"menu_key": "tab"`, quick_pace()])
   with_gallery_file(file, names.map(name => (name[..], program(name))), host => {
     host.resize(80, 10)
     pass(4s)
@@ -1114,7 +1126,7 @@ test "a first digit is typed once if its exhibit keeps it, whatever the other ex
     :stdout("\rA liter of this lake"),
     :read_to_end,
   ]
-  exhibits = [with_keep_first_key(demo_exhibits[0], "{is_on}"), demo_exhibits[1]]
+  exhibits = [with_keep_first_key(demo_shaft, "{is_on}"), demo_lamp_room]
   programs = [("descent", Script { steps }), ("tally", tally([:read_to_end]))]
   with_gallery(exhibits, programs, host => {
     hint = if is_on { "Start typing to begin" } else { "Press any key to begin" }
@@ -1128,7 +1140,7 @@ test "a first digit is typed once if its exhibit keeps it, whatever the other ex
 }
 
 test "a copy that's still loading doesn't get the first character" {
-  file = "\{\"exhibits\": [{with_keep_first_key(exhibit("brine"))}]}"
+  file = gallery_file([with_keep_first_key(exhibit("brine"))])
   slow = Script { steps: [:sleep(3s), :stdout("Welcome"), :read_to_end] }
   with_gallery_file(file, [("brine", slow)], head_start: 500ms, scene: host => {
     host.type_text("A")
@@ -1158,7 +1170,7 @@ test "another exhibit than the one on show doesn't get the first character" {
 
 test "a first character that's left behind doesn't reach the next visitor" {
   echoing = tally([:read_until("A"), :stdout("A"), :read_to_end])
-  with_brisk_gallery([demo_exhibits[1]], [("tally", echoing)], host => {
+  with_quick_gallery([demo_lamp_room], [("tally", echoing)], host => {
     Exec.register("tally", tally(sign_in("Bo", 1) + [:read_to_end]))
     type_after(host, 0s, "A")
     pass(100ms)
@@ -1171,7 +1183,7 @@ test "a first character that's left behind doesn't reach the next visitor" {
 }
 
 test "the 2 that begins a visit at the warning isn't kept" {
-  with_brisk_gallery([demo_exhibits[1]], [("tally", tally([:read_to_end]))], host => {
+  with_quick_gallery([demo_lamp_room], [("tally", tally([:read_to_end]))], host => {
     type_after(host, 0s, "A")
     pass(3.5s)
     expect screen(host).contains(warning)
@@ -1180,25 +1192,29 @@ test "the 2 that begins a visit at the warning isn't kept" {
   })
 }
 
-table Keys      | bytes: Str {
-  letter        | "q"
-  one           | "1"
-  two           | "2"
-  enter         | "\r"
-  escape        | "\u{1b}"
-  menu_key      | f1
-  half_a_key    | "\u{1b}[1"
-  half_a_string | "\u{1b}]0;Ada"
-  half_a_paste  | "\u{1b}[200~Ada"
+// What the generated tests press.
+table Key       | bytes: Str       | is_whole: Bool {
+  letter        | "q"              | true
+  space         | " "              | true
+  one           | "1"              | true
+  two           | "2"              | true
+  enter         | "\r"             | true
+  escape        | escape           | true
+  up            | up               | true
+  down          | down             | true
+  menu_key      | f1               | true
+  half_a_key    | "\u{1b}[1"       | false
+  half_a_string | "\u{1b}]0;Ada"   | false
+  half_a_paste  | "\u{1b}[200~Ada" | false
 }
 
-type Action = press(Keys) | resize | pause
+type Action = press(Key) | resize | pause
 type Actions = List<Action> where it.size <= 6
 
 fn act(host: HostProcess, actions: Actions) {
   for action in actions {
     match action {
-      :press(keys) => host.type_text(keys.bytes)
+      :press(key) => host.type_text(key.bytes)
       :resize => for (columns, rows) in [(1, 1), (80, 24)] {
         host.resize(columns, rows)
         pass(100ms)
@@ -1210,7 +1226,7 @@ fn act(host: HostProcess, actions: Actions) {
 
 test "whatever a visitor does last, the terminal is reset for the next" (actions: Actions) {
   set_time_limit(120s)
-  with_signed_guestbook([:read_to_end], host => {
+  with_signed_guestbook([:read_to_end], scene: host => {
     act(host, actions)
 
     // With "(not ready)", the menu has 30 more words than the guestbook, which take 18 seconds.
@@ -1221,8 +1237,7 @@ test "whatever a visitor does last, the terminal is reset for the next" (actions
     host.type_text(" Bo")
     pass(1s)
     expect Exec.stdin_of(waiting_copy) == "Bo"
-    expect not screen(host).contains("Ada")
-      and not host.terminal_output()[shown_before..].contains("Ada")
+    expect not screen(host).contains("Ada") and not drawn_since(host, shown_before).contains("Ada")
   })
 }
 
@@ -1232,31 +1247,23 @@ test "whatever a stranger does at the warning but press 1, they get nothing of t
   actions: StrangersActions,
 ) {
   set_time_limit(120s)
-  with_signed_guestbook([:read_to_end], host => {
+  with_signed_guestbook([:read_to_end], scene: host => {
     pass(23.5s)
     expect screen(host).contains(warning)
     shown_to_first = host.terminal_output().size
     act(host, actions)
     pass(2s)
     expect Exec.stdin_of(0) == "Ada"
-    expect not host.terminal_output()[shown_to_first..].contains("Ada")
+    expect not drawn_since(host, shown_to_first).contains("Ada")
   })
 }
 
-// A plain model of a visit, from the ticket's words. The menu's rows are Back, Finish and these.
+// A plain model of a visit, which shares no code with the host. The menu's rows are Back, Finish
+// and these.
 const model_exhibits = ["brine", "shaft", "missing"]
 
-table Button | bytes: Str {
-  letter     | "q"
-  space      | " "
-  one        | "1"
-  two        | "2"
-  enter      | "\r"
-  escape     | escape
-  up         | up
-  down       | down
-  menu_key   | f1
-}
+// The model doesn't follow keys that are left unfinished.
+type Button = Key where it.is_whole
 
 type Place = tours | session | menu(row: Int) | warning
 
@@ -1337,11 +1344,11 @@ type Move = press(Button) | press_twice(Button) | choose(RowNumber) | hesitate |
 type RowNumber = Int where 0 <= it <= 4
 type Moves = List<Move> where it.size <= 6
 
-fn Move.buttons(self) -> List<Button> {
+fn Move.buttons(self) -> List<Key> {
   match self {
     :press(button) => [button]
     :press_twice(button) => [button, button]
-    :choose(row) => [Button.menu_key] + List.filled(row, Button.down) + [Button.enter]
+    :choose(row) => [Key.menu_key] + List.filled(row, Key.down) + [Key.enter]
     :hesitate | :await_warning => []
   }
 }
@@ -1358,7 +1365,7 @@ test "the screen, and what each copy is sent, follow a plain model" (
     if is_on { exhibits[index] = with_keep_first_key(exhibits[index]) }
   }
 
-  with_brisk_gallery(exhibits, programs, host => {
+  with_quick_gallery(exhibits, programs, host => {
     var model = Model { keeps_first_key }, idle = 0s
     for move in [Move.press(:letter), Move.press(:letter)] + moves {
       for button in move.buttons() {
@@ -1384,9 +1391,7 @@ test "the screen, and what each copy is sent, follow a plain model" (
       model.expect_screen(host)
     }
 
-    sent = List.filled_by(Exec.calls.size, index => Exec.stdin_of(index))
-    expect sent.filter(keys => keys != "").sorted()
-      == model.typed.filter(keys => keys != "").sorted()
+    expect typed_into_copies().sorted() == model.typed.filter(keys => keys != "").sorted()
   })
 }
 
@@ -1415,11 +1420,9 @@ fn full_tally(names: [Str]) -> Script {
   Script { steps: steps + [:read_to_end] }
 }
 
-const plain_lamp_room = `{"name": "The lamp room", "command": ["tally"], "welcome": "Your name:"}`
-
 test "no name or system message is left on the menu, the warning or the next visit" {
   names = ["Ada", "Bo", "Cy", "Di", "Ed"]
-  with_brisk_gallery([plain_lamp_room], [("tally", full_tally(names))], host => {
+  with_quick_gallery([lamp_room], [("tally", full_tally(names))], host => {
     var terminal = SharedTerminal {}
     type_after(host, 0s, " {names.join("\r")}\r")
     pass(2s)
@@ -1441,7 +1444,7 @@ test "no name or system message is left on the menu, the warning or the next vis
 }
 
 test "a welcome screen that's spoiled or blanked is whole again within 5 seconds" {
-  with_gallery([plain_lamp_room], [("tally", full_tally([]))], host => {
+  with_gallery([lamp_room], [("tally", full_tally([]))], host => {
     var terminal = SharedTerminal {}
     welcome = screen(host)
     terminal.write(host, each(broadcast, terminal_reset))
@@ -1451,7 +1454,7 @@ test "a welcome screen that's spoiled or blanked is whole again within 5 seconds
 }
 
 test "a visitor's screen is mended too, and the warning comes when it otherwise would" {
-  with_signed_guestbook([:read_to_end], host => {
+  with_signed_guestbook([:read_to_end], scene: host => {
     var terminal = SharedTerminal {}
     pass(1s)
     last_screen = screen(host)
@@ -1509,7 +1512,7 @@ test "whatever others wrote, a new scene is as it would be without them" (
 ) {
   set_time_limit(120s)
   script = tally(sign_in("Ada", 1) + [:read_until("\u{4}")])
-  with_brisk_gallery([plain_lamp_room], [("tally", script)], host => {
+  with_quick_gallery([lamp_room], [("tally", script)], host => {
     var terminal = SharedTerminal {}, twin = SharedTerminal {}
     host.type_text(change.setup)
     pass(change.delay)
@@ -1523,12 +1526,12 @@ test "whatever others wrote, a new scene is as it would be without them" (
 test "whatever others wrote, and whenever, the screen is whole again in 5 seconds" (
   intrusions: Intrusions,
   delay_frames: u8,
-  has_menu: Bool,
+  is_menu_open: Bool,
 ) {
   set_time_limit(120s)
-  with_signed_guestbook([:stdout("\r\n\u{1b}[33mŁucja 岩塩"), :read_to_end], host => {
+  with_signed_guestbook([:stdout("\r\n\u{1b}[33mŁucja 岩塩"), :read_to_end], scene: host => {
     var terminal = SharedTerminal {}, twin = SharedTerminal {}
-    if has_menu { host.type_text(f1) }
+    if is_menu_open { host.type_text(f1) }
     pass(Int(delay_frames) * 40ms)
     for intrusion in intrusions { terminal.write(host, intrusion.bytes) }
     pass(5s)
@@ -1536,22 +1539,12 @@ test "whatever others wrote, and whenever, the screen is whole again in 5 second
   })
 }
 
-// Ada gives her name as the scene begins, and the exhibit then takes these steps.
-fn after_adas_name(reading: Str, steps: List<ScriptStep>, scene: fn(HostProcess)) {
-  naming: List<ScriptStep> = [:read_until("Ada\r")]
-  file = "\{{reading}, \"exhibits\": [{exhibit("lift")}]}"
-  with_gallery_file(file, [("lift", program("lift", naming + steps))], host => {
-    host.type_text(" Ada\r")
-    scene(host)
-  })
-}
-
 fn lift_arrives_after(delay: Duration) -> List<ScriptStep> {
-  [:stdout("Hello Ada\r\n"), :sleep(delay), :stdout("The lift has arrived")]
+  [:sleep(delay), :stdout("\r\nThe lift has arrived"), :read_to_end]
 }
 
 test "after a stranger's Space, new text neither shows the session nor puts off the reset" {
-  after_adas_name(brisk_reading, lift_arrives_after(7s), host => {
+  with_signed_guestbook(lift_arrives_after(7s), [quick_pace()], host => {
     type_after(host, 4.5s, " ")
     pass(2.9s)
     expect screen(host).contains(warning)
@@ -1561,15 +1554,15 @@ test "after a stranger's Space, new text neither shows the session nor puts off 
 }
 
 test "after a stranger's Space, 1 still brings the session back, with the text that came since" {
-  after_adas_name(brisk_reading, lift_arrives_after(7s), host => {
+  with_signed_guestbook(lift_arrives_after(7s), [quick_pace()], host => {
     type_after(host, 4.5s, " ")
     type_after(host, 2.7s, "1")
-    expect screen(host).contains("Hello Ada\nThe lift has arrived") and Exec.stdin_of(0) == "Ada\r"
+    expect screen(host).contains("Hello Ada\nThe lift has arrived") and Exec.stdin_of(0) == "Ada"
   })
 }
 
 test "new text withdraws a warning at which no key has been pressed" {
-  after_adas_name(brisk_reading, lift_arrives_after(3.5s), host => {
+  with_signed_guestbook(lift_arrives_after(3.5s), [quick_pace()], host => {
     pass(3.4s)
     expect screen(host).contains(warning)
     pass(200ms)
@@ -1589,7 +1582,7 @@ test "after a stranger's Space, a longer page that comes round again doesn't sho
   }
 
   reading = `"reading": {"base_seconds": 1, "words_per_minute": 60, "warning_seconds": 5}`
-  after_adas_name(reading, steps, host => {
+  with_signed_guestbook(steps + [:read_to_end], [reading], host => {
     pass(4.2s)
     expect screen(host).contains(warning)
     type_after(host, 1.3s, " ")
@@ -1603,7 +1596,7 @@ test "after a stranger's Space, a longer page that comes round again doesn't sho
 test "a second Enter, or one that's held down, leaves a quiz's score up" {
   (repeats, interval) = each((1, 150ms), (100, 30ms))
   quiz = Script { steps: [:stdout("Welcome\r\n"), :read_until("salt\r"), :stdout("Your score: 9")] }
-  with_brisk_gallery([exhibit("quiz")], [("quiz", quiz)], host => {
+  with_quick_gallery([exhibit("quiz")], [("quiz", quiz)], host => {
     type_after(host, 0s, " salt\r")
     for _ in 0..repeats { type_after(host, interval - moment, "\r") }
     pass(1s)
@@ -1615,7 +1608,7 @@ test "a second Enter, or one that's held down, leaves a quiz's score up" {
 
 test "a running program gets both Enters, but not a repeat of the one that starts it again" {
   first_copy = tally(sign_in("Ada", 1) + sign_in("", 2) + [:read_until("\u{4}")])
-  with_gallery([plain_lamp_room], [("tally", first_copy)], host => {
+  with_gallery([lamp_room], [("tally", first_copy)], host => {
     Exec.register("tally", tally(sign_in("Bo", 1) + [:read_to_end]))
     for keys in [" Ada\r", "\r", "\u{4}"] { type_after(host, 150ms - moment, keys) }
     pass(1s)
@@ -1655,7 +1648,7 @@ test "a welcome screen is whole again after the terminal has been too short for 
 
 test "a resize leaves a visitor their session, and the next exhibit whole" {
   programs = [("tally", full_tally(["Ada", "Bo"])), ("shaft", tall_welcome(14))]
-  with_gallery([plain_lamp_room, exhibit("shaft")], programs, host => {
+  with_gallery([lamp_room, exhibit("shaft")], programs, host => {
     type_after(host, 0s, " Ada\r")
     shrink_and_restore(host)
     expect_bo_to_be(host, 2)
@@ -1666,7 +1659,7 @@ test "a resize leaves a visitor their session, and the next exhibit whole" {
 
 test "a resize during a tour isn't held against it, and leaves nothing cut off on show" {
   tour = `{"name": "top", "steps": [{"pause": 2}, {"expect": "Depth 0"}]}`
-  file = "\{\"retire_after\": 1, \"exhibits\": [{exhibit("shaft", [tour])}]}"
+  file = gallery_file([exhibit("shaft", [tour])], [`"retire_after": 1`])
   with_gallery_file(file, [("shaft", tall_welcome(14))], host => {
     pass(3s)
     expect screen(host).contains("demonstration: top")
