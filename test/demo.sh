@@ -3,7 +3,7 @@
 set -eu
 . "$(dirname "$0")/helpers.sh"
 
-cp "$(dirname "$0")"/../demo/* .
+copy_demo
 sed -i 's/"pause": [0-9]*/"pause": 0.2/g' gallery.json
 start_host gallery.json
 for tour in 'the old sea' 'signing in' 'horses and brine' 'signing in'; do

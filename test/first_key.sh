@@ -4,14 +4,12 @@ set -eu
 . "$(dirname "$0")/helpers.sh"
 
 export LC_ALL=C.UTF-8
-cp "$(dirname "$0")"/../demo/* .
+copy_demo
 sed -i 's/"pause": 12/"pause": 0.2/' gallery.json
 
 # Finishes a visit once both exhibits are ready, which puts the other one on show.
 finish() {
-  press F1
-  wait_for shows 'Where next?'
-  wait_for not shows '(not ready)'
+  open_menu
   press Down Enter
 }
 
@@ -53,8 +51,7 @@ press 3
 wait_for shows 'F1: finish or change exhibit'
 sleep 0.5
 check shows 'Choose a level'
-kill "$host"
-wait_for not is_running "$host"
+stop_host
 
 echo 'With keep_first_key it does, just once.'
 sed -i 's/"welcome": "Choose a level",/& "keep_first_key": true,/' gallery.json

@@ -3,7 +3,7 @@
 set -eu
 . "$(dirname "$0")/helpers.sh"
 
-cp "$(dirname "$0")"/../demo/tally.sh .
+copy_demo
 cat > gallery.json <<'END'
 {
   "reading": {"base_seconds": 2, "words_per_minute": 6000, "warning_seconds": 3},
@@ -40,17 +40,15 @@ echo 'Once the pipe has been emptied, lines arrive whole.'
 has_new_line() { read_pipe | tr -d '\0' > lines; test -s lines; }
 wait_for has_new_line
 check not grep -vxE 'the waiting copy of Pump exited with code 0; starting another in [0-9]+s' lines
-kill "$host"
-wait_for not is_running "$host"
+stop_host
 
 echo 'SIGTERM stops the host at once, and leaves no homes.'
 fill_pipe
 start_host gallery.json
 wait_for shows 'Your name:'
 sleep 2
-kill "$host"
 signaled=$(date +%s)
-wait_for not is_running "$host"
+stop_host
 check test $(($(date +%s) - signaled)) -le 3
 check test -z "$(ls work/docent-homes)"
 
@@ -62,8 +60,7 @@ termios.tcflow(writer, termios.TCOOFF)
 os.dup2(writer, 2)
 os.execv(sys.argv[1], sys.argv[1:])'"
 abandon_a_visit
-kill "$host"
-wait_for not is_running "$host"
+stop_host
 
 echo "On the host's own terminal, lines are kept until it stops."
 log_to '&1'

@@ -8,6 +8,8 @@ terminal() { tmux -f /dev/null -S "./socket$starts" "$@"; }
 starts=0
 trap 'terminal kill-server 2> /dev/null || true' EXIT
 
+copy_demo() { cp "$(dirname "$0")"/../demo/* .; }
+
 # start_host GALLERY [COLUMNS ROWS]: sets $host to its process ID. Any $launcher starts it.
 start_host() {
   starts=$((starts + 1))
@@ -20,6 +22,11 @@ press() { terminal send-keys "$@"; }
 shows() { terminal capture-pane -p -S - | grep -qF -- "$1"; }
 not() { ! "$@"; }
 is_running() { grep -qs '^State:.[^Z]' "/proc/$1/status"; }
+terminal_device() { terminal display-message -p '#{pane_tty}'; }
+
+# Whether this text is in a copy's home, or in operator/, where a script may put the operator's own
+# folders.
+is_saved() { grep -rqs "$1" work operator; }
 
 check() {
   if "$@"; then return; fi
@@ -38,11 +45,23 @@ wait_for() {
   check "$@"
 }
 
+# Opens the menu, and waits until every exhibit can be chosen.
+open_menu() {
+  press F1
+  wait_for shows 'Where next?'
+  wait_for not shows '(not ready)'
+}
+
+# stop_host [SIGNAL]: signals the host, and waits until it has ended.
+stop_host() {
+  kill -"${1:-TERM}" "$host"
+  wait_for not is_running "$host"
+}
+
 is_terminal_closed() { [ "$(terminal display-message -p '#{pane_dead}')" = 1 ]; }
 
 stop_host_and_keep_screen() {
   terminal set-option remain-on-exit on
-  kill "$host"
-  wait_for not is_running "$host"
+  stop_host
   wait_for is_terminal_closed
 }

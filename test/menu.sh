@@ -3,14 +3,7 @@
 set -eu
 . "$(dirname "$0")/helpers.sh"
 
-cp "$(dirname "$0")"/../demo/* .
-is_saved() { grep -rqs "$1" work; }
-
-open_menu() {
-  press F1
-  wait_for shows 'Where next?'
-  wait_for not shows '(not ready)'
-}
+copy_demo
 
 sign() {
   press "$1" Enter
@@ -51,8 +44,7 @@ for name in Cy Di; do
 done
 wait_for not is_saved Cy
 check test ! -s log
-kill "$host"
-wait_for not is_running "$host"
+stop_host
 
 echo 'A long menu scrolls, and one that is left goes back to the tours.'
 python3 - > long.json <<'END'

@@ -59,8 +59,7 @@ wait_for not test -e "$home"
 
 echo 'After SIGKILL, it goes at the next start.'
 sign Bo
-kill -KILL "$host"
-wait_for not is_running "$host"
+stop_host KILL
 check test -d "$home"
 
 echo 'So does one whose paths are longer than Linux allows, with names that are not UTF-8.'
@@ -84,8 +83,7 @@ check not test -e work/docent-homes/level*
 
 echo 'It goes at SIGTERM.'
 sign Cy
-kill -TERM "$host"
-wait_for not is_running "$host"
+stop_host
 check not test -e "$home"
 
 echo 'Nothing was logged, and nothing outside has changed.'

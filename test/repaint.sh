@@ -3,9 +3,9 @@
 set -eu
 . "$(dirname "$0")/helpers.sh"
 
-cp "$(dirname "$0")"/../demo/* .
+copy_demo
 
-write_outside() { printf "$1" > "$(terminal display-message -p '#{pane_tty}')"; }
+write_outside() { printf "$1" > "$(terminal_device)"; }
 broadcast() { write_outside '\r\nBroadcast message from root:\r\n\r\nUPS on battery\r\n'; }
 picture() { terminal capture-pane -p; }
 looks_like() { picture | cmp -s - "$1"; }
@@ -22,8 +22,7 @@ start_host gallery.json
 wait_for shows 'Choose a level'
 press Space
 remember 'F1: finish' shaft
-press F1
-remember 'Where next?' menu
+open_menu
 press Down Down Down Enter F1
 remember 'Back to The lamp room' menu
 press Enter Ada Enter Bo Enter Cy Enter Di Enter Ed Enter
@@ -46,8 +45,7 @@ remember 'Choose a level' shown
 check cmp shown shaft
 
 echo 'Nor is a name left when Docent stops, on a terminal that has gone back to its main screen.'
-press F1
-remember 'Where next?' menu
+open_menu
 press Down Down Down Enter Flo Enter
 wait_for shows 'Flo is on shift'
 write_outside '\033[?1049l'

@@ -3,7 +3,7 @@
 set -eu
 . "$(dirname "$0")/helpers.sh"
 
-cp "$(dirname "$0")"/../demo/* .
+copy_demo
 
 shrink_and_restore() {
   terminal resize-window -x 80 -y 10
@@ -26,18 +26,14 @@ wait_for shows 'F1: finish'
 check shows_whole_shaft
 
 echo 'A visitor keeps their session, and the exhibit that they then choose is whole.'
-press F1
-wait_for shows 'Where next?'
-wait_for not shows '(not ready)'
+open_menu
 press Down Down Down Enter Ada Enter
 wait_for shows '( No. 1 )  Ada'
 shrink_and_restore
 sleep 2
 press Bo Enter
 wait_for shows '( No. 2 )  Bo'
-press F1
-wait_for shows 'Where next?'
-wait_for not shows '(not ready)'
+open_menu
 press Down Down Enter
 wait_for shows 'Choose a level'
 check shows_whole_shaft

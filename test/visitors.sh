@@ -46,12 +46,9 @@ sign() {
   daemon=$(cat daemon)
 }
 
-is_saved() { grep -rqs "$1" work operator; }
-
 # flow TCOOFF|TCOON: stops or restarts the host's output, as a serial terminal may.
 flow() {
-  python3 -c "import termios; termios.tcflow(0, termios.$1)" \
-    < "$(terminal display-message -p '#{pane_tty}')"
+  python3 -c "import termios; termios.tcflow(0, termios.$1)" < "$(terminal_device)"
 }
 
 echo 'A visitor interrupts a tour as it types.'
@@ -116,8 +113,7 @@ check not is_saved Gus
 
 echo 'SIGTERM leaves nothing behind.'
 sign Ed
-kill -TERM "$host"
-wait_for not is_running "$host"
+stop_host
 check not is_running "$daemon"
 check not is_saved Ed
 
