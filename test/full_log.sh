@@ -16,7 +16,6 @@ END
 
 mkfifo pipe
 exec 3<> pipe
-log_to() { launcher="sh -c 'exec \"\$@\" 2>$1' -"; }
 
 # Each of these goes on until it would have to wait, and then fails.
 fill_pipe() { dd if=/dev/zero of=pipe bs=1 oflag=nonblock 2> /dev/null || true; }

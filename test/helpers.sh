@@ -18,6 +18,9 @@ start_host() {
   host=$(terminal display-message -p '#{pane_pid}')
 }
 
+# Sends the next host's standard error here, in place of the file named log.
+log_to() { launcher="sh -c 'exec \"\$@\" 2>$1' -"; }
+
 press() { terminal send-keys "$@"; }
 shows() { terminal capture-pane -p -S - | grep -qF -- "$1"; }
 not() { ! "$@"; }

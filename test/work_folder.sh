@@ -1,5 +1,5 @@
 #!/bin/sh
-# A cleanup job removes the work folder while the host runs.
+# Runs the host with a file for its work folder, and with a folder that a cleanup job removes.
 set -eu
 . "$(dirname "$0")/helpers.sh"
 
@@ -12,6 +12,18 @@ cat > gallery.json <<'END'
 }
 END
 
+echo 'A file is refused, and left as it was.'
+echo salt > work
+launcher="sh -c '\"\$@\"; echo \$? > exit_code' -"
+start_host gallery.json
+wait_for test -s exit_code
+check test "$(cat exit_code)" = 1
+check test "$(cat log)" = "docent: \"work/docent-homes\": it isn't a folder"
+check test "$(cat work)" = salt
+rm work log
+launcher=
+
+echo 'A folder that is removed is made again.'
 start_host gallery.json
 wait_for shows Welcome
 rm -r work

@@ -39,6 +39,20 @@ test "the menu hides the session and keeps its keys, and Back or Esc shows it as
   })
 }
 
+test "with a modifier, the menu key is an ordinary key, and the menu's own keys do nothing" {
+  (shift_f1, ctrl_down, alt_enter) = ("\u{1b}[1;2P", "\u{1b}[1;5B", "\u{1b}\r")
+  with_gallery([exhibit("brine")], [("brine", program("brine"))], host => {
+    type_after(host, 0s, " {shift_f1}")
+    expect words_on(host) == "Welcome to brine brine {menu_hint}"
+    expect typed_into_copies() == [shift_f1]
+    for keys in [f1, ctrl_down] { type_after(host, 100ms, keys) }
+    expect menu_rows(screen(host)) == ["> Back to brine", "Finish my visit", "brine"]
+    for keys in [down, alt_enter] { type_after(host, 100ms, keys) }
+    expect menu_rows(screen(host)) == ["Back to brine", "> Finish my visit", "brine"]
+    expect typed_into_copies() == [shift_f1]
+  })
+}
+
 test "Back starts the session's allowance again" {
   with_signed_guestbook([:read_to_end], scene: host => {
     type_after(host, 20s, f1)

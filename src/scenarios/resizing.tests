@@ -3,9 +3,12 @@ import exec { Script }
 import server/scenarios { HostProcess, becomes_true }
 import ../main { with_gallery, with_gallery_file, with_quick_gallery }
 import ./helpers/galleries {
-  exhibit, full_tally, gallery_file, lamp_room, program, pump_tour, pumps,
+  exhibit, full_tally, gallery_file, lamp_room, program, pump_tour, pumps, tally,
+  with_keep_first_key,
 }
-import ./helpers/screens { down, f1, has_shown_ada_again, pass, screen, type_after, warning }
+import ./helpers/screens {
+  down, f1, has_shown_ada_again, menu_hint, pass, screen, type_after, warning,
+}
 import ./helpers/visits { expect_bo_to_be, with_signed_guestbook }
 
 with scenarios
@@ -102,6 +105,22 @@ test "a resize during a tour isn't held against it, and leaves nothing cut off o
   })
 }
 
+test "a visitor who comes just after a resize gets a copy of the new size" {
+  with_gallery([exhibit("brine")], [("brine", program("brine"))], host => {
+    host.resize(100, 30)
+    pass(300ms)
+    expect screen(host, 100, 30).contains("This exhibit isn't ready yet.")
+    host.type_text(" ")
+    pass(300ms)
+    expect screen(host, 100, 30).contains("Welcome") and screen(host, 100, 30).contains(menu_hint)
+
+    // The first copy to start was given up at the resize.
+    type_after(host, 0s, "Ada")
+    expect Exec.stdin_of(1) == "Ada" and Exec.calls.size == 2 and has_started_last_copy_at(100, 29)
+    expect host.stderr() == ""
+  })
+}
+
 test "a resize reaches a visitor's copy at once" {
   with_gallery([exhibit("brine", [pump_tour])], [("brine", pumps())], host => {
     host.type_text(" ")
@@ -175,5 +194,18 @@ test "a resize that would show more of the menu doesn't withdraw its warning" {
     expect screen(host).contains("2 seconds")
     pass(1.9s)
     expect screen(host).contains("Press any key to begin")
+  })
+}
+
+test "on a narrow terminal, the bar gives up its title and keeps its hint" {
+  (columns, bar) = each(
+    (40, " The lamp room    Start typing to begin"),
+    (30, " The …  Start typing to begin"),
+    (22, "Start typing to begin"),
+  )
+  with_gallery([with_keep_first_key(lamp_room)], [("tally", tally([:read_to_end]))], host => {
+    host.resize(columns, 24)
+    pass(2s)
+    expect screen(host, columns).lines()[23] == bar
   })
 }
