@@ -56,7 +56,7 @@ pub type Host {
 
   // A program needn't draw again what a resize has cut off. So every copy but a visitor's has had
   // the terminal's present size since it started.
-  claim every bay in @bays { bay.standby.has_only_known(@processes.size) }
+  claim every bay in @bays { bay.standby.has_had_only_size(@processes.size) }
   claim if @stage is :tour(showing) { showing.instance.only_size == @processes.size }
 
   // Nothing else types into a copy.
@@ -131,7 +131,11 @@ spec fn Host.entered_row(self, key: tui.Event, now: MonotonicTime) -> Row? {
 
 spec fn Host.chosen_exhibit(self, key: tui.Event, now: MonotonicTime) -> Size? {
   some(:exhibit(index)) = @entered_row(key, now) else return none
-  if @bays.get(index) is some(bay) and bay.standby.can_be_chosen() { index } else { none }
+  if @bays.get(index) is some(bay) and bay.standby.was_at_welcome_when_tended() {
+    index
+  } else {
+    none
+  }
 }
 
 spec fn Host.is_choice_to_leave(self, key: tui.Event, now: MonotonicTime) -> Bool {
@@ -161,7 +165,7 @@ spec fn Host.is_first_key(self, key: tui.Event, now: MonotonicTime) -> Bool {
 spec fn Host.first_key_keeper(self, key: tui.Event, now: MonotonicTime) -> InstanceId? {
   if @stage is :visit(_) or @is_dropped(key, now) or not is_visible_character(key) { return none }
   some(on_show) = @bays.get(@current) else return none
-  if on_show.standby.exhibit.keep_first_key { on_show.standby.welcoming_copy(now) } else { none }
+  if on_show.standby.exhibit.keep_first_key { on_show.standby.copy_at_welcome(now) } else { none }
 }
 
 spec fn Host.is_left_unanswered_by(self, key: tui.Event, now: MonotonicTime) -> Bool {
@@ -322,7 +326,7 @@ pub fn Host.press(edit self, key: tui.Event, now: MonotonicTime) {
 
   claim if (old self).chosen_exhibit(key, now) is some(index)
       and (old @bays).get(index) is some(bay)
-      and bay.standby.welcoming_copy(now) is some(id) {
+      and bay.standby.copy_at_welcome(now) is some(id) {
     @visitor_copy() == id and Processes.start never called
   }
 
@@ -364,7 +368,7 @@ pub fn Host.press(edit self, key: tui.Event, now: MonotonicTime) {
 
   claim if (old self).is_first_key(key, now)
       and (old @bays).get(old @current) is some(bay)
-      and bay.standby.welcoming_copy(now) is some(id) {
+      and bay.standby.copy_at_welcome(now) is some(id) {
     @visitor_copy() == id and Processes.start never called
   }
 
@@ -405,7 +409,7 @@ pub fn Host.press(edit self, key: tui.Event, now: MonotonicTime) {
     }
     :visit(visit) => match visit.chosen_row(key) {
       some(:finish) => @move_on(now)
-      some(:exhibit(index)) if @bays[index].standby.can_be_chosen() => {
+      some(:exhibit(index)) if @bays[index].standby.was_at_welcome_when_tended() => {
         @current = index
         @begin_visit(key, now)
       }
@@ -423,7 +427,7 @@ fn Host.is_session_hidden(self) -> Bool { @stage is :visit(visit) and visit.is_h
 fn Host.press_first_key(edit self, key: tui.Event, now: MonotonicTime) {
   on_show = @bays[@current].standby
   is_kept =
-    on_show.exhibit.keep_first_key and is_visible_character(key) and on_show.has_loaded_copy(now)
+    on_show.exhibit.keep_first_key and is_visible_character(key) and on_show.is_at_welcome(now)
 
   @begin_visit(key, now)
   if is_kept and edit @stage is :visit(visit) {
@@ -432,7 +436,10 @@ fn Host.press_first_key(edit self, key: tui.Event, now: MonotonicTime) {
 }
 
 fn Host.begin_visit(edit self, key: tui.Event, now: MonotonicTime) {
-  if not @bays[@current].standby.is_ready() { @current = @next_ready_bay() else @current }
+  if not @bays[@current].standby.has_reached_welcome() {
+    @current = @next_working_bay() else @current
+  }
+
   instance = @bays[@current].standby.hand_over(edit @processes, now)
   @set_stage(:visit(Visit.new(instance, @pace, @menu_key.matches(key), now)))
 }
@@ -535,14 +542,14 @@ fn Host.menu_words(self) -> WordCount {
 // Tours that can't be started are tried less often, so that they don't flood the log.
 fn Bay.welcome_time(self) -> Duration {
   has_tour_to_play = @repertoire.has_tours() and not @has_start_failed
-  if @standby.is_ready() and not has_tour_to_play { long_welcome } else { short_welcome }
+  if @standby.has_reached_welcome() and not has_tour_to_play { long_welcome } else { short_welcome }
 }
 
 // A tour isn't tried while its exhibit is out of order, or it would be retired for no fault of its
 // own.
 fn Host.start_tour(edit self, now: MonotonicTime) {
   edit bay = @bays[@current]
-  if not bay.standby.is_ready() { return @move_on(now) }
+  if not bay.standby.has_reached_welcome() { return @move_on(now) }
   tour = bay.repertoire.pick() else return @move_on(now)
   showing = Showing.start(edit @processes, bay.standby.exhibit, tour, @patience, now)
   @set_stage(:tour(showing))
@@ -579,15 +586,15 @@ fn Host.set_stage(edit self, take next: Stage) {
 }
 
 fn Host.move_on(edit self, now: MonotonicTime) {
-  @current = @next_ready_bay() else @current
+  @current = @next_working_bay() else @current
   @set_stage(:welcome(now))
 }
 
 // An exhibit isn't advertised while it has no copy to hand over.
-fn Host.next_ready_bay(self) -> Size? {
+fn Host.next_working_bay(self) -> Size? {
   for step in 1..=@bays.size {
     index = (@current + step) % @bays.size
-    if @bays[index].standby.is_ready() { return index }
+    if @bays[index].standby.has_reached_welcome() { return index }
   }
 
   none
@@ -644,14 +651,14 @@ pub fn Host.picture(self) -> Picture {
 fn Host.menu_frame(self, marked: Row) -> tui.Frame {
   offers = @bays.map(bay => Offer {
     name: bay.standby.exhibit.name,
-    is_ready: bay.standby.can_be_chosen(),
+    can_be_chosen: bay.standby.was_at_welcome_when_tended(),
   })
 
   menu.frame(@processes.size, @bays[@current].standby.exhibit.name, offers, marked)
 }
 
 fn welcome_picture(standby: Standby, title: Str, size: ScreenSize) -> Picture {
-  waiting = standby.ready_instance()
+  waiting = standby.copy_that_reached_welcome()
     else return Picture { body: view.card(size, title, "This exhibit isn't ready yet."), title }
 
   Picture { body: waiting.frame(), title, hint: invitation(standby.exhibit) }

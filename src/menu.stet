@@ -46,7 +46,7 @@ pub fn Row.below(self, exhibit_count: Size) -> Row {
   }
 }
 
-pub data Offer { name: Str, is_ready: Bool }
+pub data Offer { name: Str, can_be_chosen: Bool }
 
 // A row's text. Where it doesn't fit, the name is shortened and the note is kept.
 data Label { name: Text, note: Str = "" }
@@ -60,7 +60,10 @@ fn Label.line(self, is_marked: Bool, columns: Size) -> List<Run> {
 fn labels(current: Str, offers: [Offer]) -> List<Label> {
   var all: List<Label> = [Label { name: "Back to {current}" }, Label { name: "Finish my visit" }]
   for offer in offers {
-    all.push(Label { name: offer.name, note: if offer.is_ready { "" } else { " (not ready)" } })
+    all.push(Label {
+      name: offer.name,
+      note: if offer.can_be_chosen { "" } else { " (not ready)" },
+    })
   }
 
   all

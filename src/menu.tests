@@ -9,8 +9,8 @@ fn shown_lines(
 }
 
 const two_offers = [
-  Offer { name: "Brine", is_ready: true },
-  Offer { name: "The old pump", is_ready: false },
+  Offer { name: "Brine", can_be_chosen: true },
+  Offer { name: "The old pump", can_be_chosen: false },
 ]
 
 test "the menu has a heading, its rows and its help" {
@@ -54,7 +54,7 @@ test "the marked row is in view among its neighbors, and the menu says where the
   names = List.filled_by(count, index => "Level {index}")
   var marked = Row.back
   for _ in 0..downs { marked = marked.below(count) }
-  lines = shown_lines(columns, rows, names.map(name => Offer { name, is_ready: true }), marked)
+  lines = shown_lines(columns, rows, names.map(name => Offer { name, can_be_chosen: true }), marked)
 
   var all: List<Text> = ["Back to Brine", "Finish my visit"] + names
   position = min(Int(downs), count + 1)
@@ -69,7 +69,7 @@ test "the marked row is in view among its neighbors, and the menu says where the
 }
 
 test "the mark is drawn whatever the size and the names" (name: Text) {
-  offers = [Offer { name, is_ready: false }]
+  offers = [Offer { name, can_be_chosen: false }]
   lines = shown_lines(each(1, 2, 14, 15, 80), each(1, 2, 5, 23), offers, :exhibit(0))
   expect lines.any(line => line.starts_with(">"))
 }

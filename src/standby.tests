@@ -37,12 +37,12 @@ fn Bench.hand_over(edit self) -> Instance { @standby.hand_over(edit @processes, 
 test "the copy that's handed over is already at its welcome screen, and is replaced" {
   var bench = Bench.new(Script { steps: [:sleep(5s), :stdout("Hello"), :read_to_end] })
   bench.run_for(4s)
-  expect not bench.standby.is_ready()
+  expect not bench.standby.has_reached_welcome()
   bench.run_for(1m)
   expect bench.hand_over().text().contains("Hello")
-  expect not bench.standby.is_ready()
+  expect not bench.standby.has_reached_welcome()
   bench.run_for(6s)
-  expect bench.standby.is_ready() and Exec.calls.size == 2 and Log.lines == []
+  expect bench.standby.has_reached_welcome() and Exec.calls.size == 2 and Log.lines == []
 }
 
 test "a program that keeps dying is restarted less and less often" {
@@ -79,7 +79,7 @@ test "a copy can be chosen only at its welcome screen, though that may blink" {
   var bench = Bench.new(Script { steps }), answers = List<Bool>()
   for _ in 0..60 {
     bench.run_for(100ms)
-    answers.push(bench.standby.can_be_chosen())
+    answers.push(bench.standby.was_at_welcome_when_tended())
   }
 
   answers.dedup()
@@ -93,7 +93,7 @@ test "a screen saver keeps an exhibit off the menu for longer and longer" {
   end = Clock.monotonic() + 90s
   while Clock.monotonic() < end {
     bench.run_for(100ms)
-    if not bench.standby.can_be_chosen() { continue }
+    if not bench.standby.was_at_welcome_when_tended() { continue }
     gap = Clock.monotonic() - last_offered
     if gap >= 1s { gap_seconds.push(gap.seconds()) }
     last_offered = Clock.monotonic()
@@ -105,11 +105,11 @@ test "a screen saver keeps an exhibit off the menu for longer and longer" {
 test "a copy that has only just died isn't handed over" {
   var bench = Bench.new(Script { steps: [:stdout("Hello"), :sleep(5s)], code: 1 })
   bench.run_for(1s)
-  while bench.standby.ready_instance() is some(waiting) and waiting.exit is none {
+  while bench.standby.copy_that_reached_welcome() is some(waiting) and waiting.exit is none {
     bench.run_for(1us)
   }
 
-  expect bench.standby.is_ready() and not bench.standby.can_be_chosen()
-  expect not bench.standby.has_loaded_copy(Clock.monotonic())
+  expect bench.standby.has_reached_welcome() and not bench.standby.was_at_welcome_when_tended()
+  expect not bench.standby.is_at_welcome(Clock.monotonic())
   expect bench.hand_over().id.serial == 2
 }
