@@ -56,17 +56,21 @@ fn serve(edit host: Host, edit clock: HostClock, screen: Screen) {
     if tasks.is_canceled() { return }
 
     clock.tick()
+
+    // The rest of a line mustn't wait for the next one, which may never come.
     UnfinishedLine.resume()
     host.receive()
     if was_resized {
       host.resize(exhibit_size(screen), clock.now)
-      painter.invalidate()
+      painter.request_wipe()
     }
 
     keys = pass_keys(edit keyboard, edit host, edit painter, typed_bytes(input), clock.now)
     if Clock.monotonic() >= next_frame or not keys.is_empty() {
       // A key that has only begun to arrive may be the answer to a warning.
       if not keyboard.is_mid_key() { host.advance(clock.now) }
+
+      // Time changes the scene too, as when the warning begins.
       painter.note_scene(host.scene())
       drawing = painter.draw(host.picture().frame(screen.size()), Clock.monotonic())
       if not drawing.is_empty() { clock.stop_during(() => io.write_stdout(drawing)) }
@@ -76,6 +80,10 @@ fn serve(edit host: Host, edit clock: HostClock, screen: Screen) {
 }
 
 // Gives the host every key that these bytes complete, and returns those keys.
+//
+// The painter is told the scene after each key, since a few keys that arrive together can leave a
+// scene and come back to it, as F1, Down and Enter do from the tours. The screen has to be wiped
+// then too, and `serve` would see no change.
 fn pass_keys(
   edit keyboard: Keyboard,
   edit host: Host,

@@ -30,6 +30,7 @@ fn may_be_own_terminal(stream: ConnId) -> Bool {
 pub LossyLog is Log {
   // A line is either lost whole or, once any of it has gone, finished before another begins.
   fn line(edit self, line: LogLine) {
+    // Inside a provider, `Log` is the one that it stands in for, which here is the runtime's.
     stream = @stream else return Log.line(line)
     @resume()
     if not @unsent.is_empty() { return }

@@ -28,7 +28,9 @@ claim never uses Children.stop except [Processes.kill, Processes.shut_down]
 // The host's clock is stopped whenever it waits for the terminal.
 claim before io.write_stdout(_) inside HostClock.stop_during { true }
 
-// Any other way to standard error waits for room, so only a wrong command line is answered by one.
+// The runtime's ways to standard error wait for room, so only a wrong command line is answered by
+// one. A call of `Log` counts here even when a LossyLog answers it, which is why
+// `run_with_lossy_log` is excepted. The second claim keeps that function from going around its log.
 claim never uses Log except [cli.report, run_with_lossy_log]
 claim never uses Stderr except [cli.report]
 
@@ -58,6 +60,7 @@ fn run(gallery_file: Path, work_folder: Path) {
   if received is some(signal) { Signals.exit_with_signal(signal) }
 }
 
+// Keep the whole body inside the `with`, since the claim against `Log` lets off all that's here.
 fn run_with_lossy_log(options: Options) -> u8 {
   with Log, UnfinishedLine = LossyLog.open() {
     run(options.gallery.path(), options.work.path()) catch e {

@@ -27,8 +27,9 @@ pub type Painter {
   display: tui.Display,
   palette: ColorSupport,
   scene: Scene = :unattended,
-  // When every cell was last written. It's none if the screen has to be wiped first.
-  painted_at: MonotonicTime? = none,
+  needs_wipe: Bool = true,
+  // When every cell was last written.
+  painted_at: MonotonicTime = MonotonicTime.distant_past(),
 }
 
 pub fn Painter.new(palette: ColorSupport) -> Painter {
@@ -36,16 +37,17 @@ pub fn Painter.new(palette: ColorSupport) -> Painter {
 }
 
 // Makes the next `draw` begin by wiping the screen.
-pub fn Painter.invalidate(edit self) { @painted_at = none }
+pub fn Painter.request_wipe(edit self) { @needs_wipe = true }
 
 // Call this whenever the scene may have changed. Each one begins on a wiped screen.
 pub fn Painter.note_scene(edit self, scene: Scene) {
-  if scene != @scene { @invalidate() }
+  if scene != @scene { @request_wipe() }
   @scene = scene
 }
 
 pub fn Painter.draw(edit self, take frame: Frame, now: MonotonicTime) -> Text {
-  painted_at = @painted_at else {
+  if @needs_wipe {
+    @needs_wipe = false
     @painted_at = now
     @display.invalidate()
 
@@ -53,7 +55,7 @@ pub fn Painter.draw(edit self, take frame: Frame, now: MonotonicTime) -> Text {
     return "{wipe(frame.rows)}{alternate_screen}{@display.draw(frame)}"
   }
 
-  if now - painted_at < repaint_interval { return @display.draw(frame) }
+  if now - @painted_at < repaint_interval { return @display.draw(frame) }
 
   @painted_at = now
   drawing = paint_over(frame, @palette)
