@@ -3,25 +3,16 @@
 import children { Children }
 import extra/tui
 import ./attention { Attention, Pace, WordCount, is_time_to_read }
-import ./gallery { Exhibit, Gallery, MenuKey }
+import ./bay { Bay }
+import ./gallery { Gallery, MenuKey }
 import ./instances { Instance, InstanceId, Processes, ScreenSize }
 import ./keyboard { is_visible_character }
-import ./menu { Offer, Row }
-import ./player { Outcome }
+import ./menu { Row }
 import ./reading
 import ./repeats { Repeats }
-import ./repertoire { Repertoire }
 import ./showing { Showing }
-import ./standby { Standby }
 import ./view { Picture, Scene }
 import ./visit { Visit }
-
-// How long a welcome screen is shown before a tour, and when there is no tour to follow it.
-const short_welcome = 3s
-const long_welcome = 20s
-
-// An exhibit's place in the rotation.
-type Bay { standby: Standby, repertoire: Repertoire, has_start_failed: Bool = false }
 
 type Stage = welcome(since: MonotonicTime) | tour(Showing) | visit(Visit)
 
@@ -185,17 +176,12 @@ pub fn Host.new(gallery: Gallery, take processes: Processes, now: MonotonicTime)
     and result.repeats.last_enter is none
   claim every bay in result.bays { bay.repertoire.retire_after == gallery.retire_after }
 
-  bays = gallery.exhibits.map(exhibit => Bay {
-    standby: Standby.new(exhibit, gallery.patience, now),
-    repertoire: Repertoire.new(exhibit.tours.size, gallery.retire_after),
-  })
-
   Host {
     processes,
     pace: gallery.reading,
     patience: gallery.patience,
     menu_key: gallery.menu_key,
-    bays,
+    bays: gallery.exhibits.map(exhibit => Bay.new(exhibit, gallery, now)),
     stage: :welcome(now),
   }
 }
@@ -409,7 +395,7 @@ pub fn Host.press(edit self, key: tui.Event, now: MonotonicTime) {
     }
     :visit(visit) => match visit.chosen_row(key) {
       some(:finish) => @move_on(now)
-      some(:exhibit(index)) if @bays[index].standby.was_at_welcome_when_tended() => {
+      some(:exhibit(index)) if @bays[index].can_be_chosen() => {
         @current = index
         @begin_visit(key, now)
       }
@@ -539,12 +525,6 @@ fn Host.menu_words(self) -> WordCount {
   reading.count_words(@menu_frame(marked).text())
 }
 
-// Tours that can't be started are tried less often, so that they don't flood the log.
-fn Bay.welcome_time(self) -> Duration {
-  has_tour_to_play = @repertoire.has_tours() and not @has_start_failed
-  if @standby.has_reached_welcome() and not has_tour_to_play { long_welcome } else { short_welcome }
-}
-
 // A tour isn't tried while its exhibit is out of order, or it would be retired for no fault of its
 // own.
 fn Host.start_tour(edit self, now: MonotonicTime) {
@@ -553,24 +533,6 @@ fn Host.start_tour(edit self, now: MonotonicTime) {
   tour = bay.repertoire.pick() else return @move_on(now)
   showing = Showing.start(edit @processes, bay.standby.exhibit, tour, @patience, now)
   @set_stage(:tour(showing))
-}
-
-fn Bay.record(edit self, tour: Size, outcome: Outcome) {
-  @has_start_failed = outcome is :not_started(_) | :no_welcome
-  if not @has_start_failed { @repertoire.record(tour, outcome is :finished) }
-
-  failure: LogLine = match outcome {
-    :finished => return
-    :crashed(status) => "crashed: its program {instances.describe_exit(status)}"
-    :lost(expected) => "lost its place: it never saw {expected}"
-    :not_started(status) => "was skipped: its program {instances.describe_exit(status)}"
-    :no_welcome => "was skipped: its program never showed its welcome screen"
-  }
-
-  exhibit = @standby.exhibit
-  subject: LogLine = "tour {exhibit.tours[tour].name} of {exhibit.name}"
-  Log.line("{subject} {failure}")
-  if @repertoire.is_retired(tour) { Log.line("{subject} is retired") }
 }
 
 // The copy that was on stage is never used again.
@@ -629,69 +591,36 @@ pub fn Host.picture(self) -> Picture {
         and visit.marked == row
         and identical(result.body, frame)
     } else {
-      last warning_card returned card and identical(result.body, card)
+      last view.warning_card returned card and identical(result.body, card)
     }
   }
 
-  standby = @bays[@current].standby
-  title = standby.exhibit.name
+  exhibit = @bays[@current].standby.exhibit
   match @stage {
-    :welcome(_) => welcome_picture(standby, title, @processes.size)
-    :tour(showing) if showing.is_loading() => welcome_picture(standby, title, @processes.size)
-    :tour(showing) => Picture {
-      body: showing.instance.frame(),
-      title: "{title} - demonstration: {standby.exhibit.tours[showing.tour].name}",
-      hint: invitation(standby.exhibit),
+    :welcome(_) => @welcome_picture()
+    :tour(showing) if showing.is_loading() => @welcome_picture()
+    :tour(showing) => view.tour(exhibit, showing.tour, showing.instance.frame())
+    :visit(visit) if visit.shown_row() is some(row) => view.cover(exhibit, @menu_frame(row))
+    :visit(visit) => match visit.verdict {
+      :reading =>
+        view.session(exhibit, visit.instance.frame(), @menu_key, visit.has_program_ended())
+      :asking(time_left) => view.cover(exhibit, view.warning_card(@processes.size, time_left))
+      :gone => view.cover(exhibit, view.warning_card(@processes.size, 0s))
     }
-    :visit(visit) if visit.shown_row() is some(row) => Picture { body: @menu_frame(row), title }
-    :visit(visit) => visit_picture(visit, title, @menu_key, @processes.size)
   }
+}
+
+fn Host.welcome_picture(self) -> Picture {
+  standby = @bays[@current].standby
+  waiting =
+    standby.copy_that_reached_welcome() else return view.not_ready(standby.exhibit, @processes.size)
+
+  view.welcome(standby.exhibit, waiting.frame())
 }
 
 fn Host.menu_frame(self, marked: Row) -> tui.Frame {
-  offers = @bays.map(bay => Offer {
-    name: bay.standby.exhibit.name,
-    can_be_chosen: bay.standby.was_at_welcome_when_tended(),
-  })
-
+  offers = @bays.map(bay => bay.offer())
   menu.frame(@processes.size, @bays[@current].standby.exhibit.name, offers, marked)
-}
-
-fn welcome_picture(standby: Standby, title: Str, size: ScreenSize) -> Picture {
-  waiting = standby.copy_that_reached_welcome()
-    else return Picture { body: view.card(size, title, "This exhibit isn't ready yet."), title }
-
-  Picture { body: waiting.frame(), title, hint: invitation(standby.exhibit) }
-}
-
-fn invitation(exhibit: Exhibit) -> Text {
-  if exhibit.keep_first_key { "Start typing to begin" } else { "Press any key to begin" }
-}
-
-fn visit_picture(visit: Visit, title: Str, menu_key: MenuKey, size: ScreenSize) -> Picture {
-  restart_hint = if visit.has_program_ended() { "Press Enter to start again.  " } else { "" }
-  match visit.verdict {
-    :reading => Picture {
-      body: visit.instance.frame(),
-      title,
-      hint: "{restart_hint}{menu_key.label}: finish or change exhibit",
-    }
-    :asking(time_left) => Picture { body: warning_card(size, time_left), title }
-    :gone => Picture { body: warning_card(size, 0s), title }
-  }
-}
-
-// The warning hides the whole screen, since whoever sees it may be the next visitor.
-fn warning_card(size: ScreenSize, time_left: Duration) -> tui.Frame {
-  seconds = time_left.micros().ceil_div(1s.micros()).with_noun("second", "seconds")
-  message = """
-    Press 1 to carry on with your own visit.
-    Press 2 to start a new visit.
-
-    Otherwise this exhibit starts afresh in {seconds}.
-    """
-
-  view.card(size, "Are you still there?", message)
 }
 
 pub fn Host.shut_down(edit self) { @processes.shut_down() }

@@ -1,6 +1,7 @@
 // What the host itself draws: the bar on the bottom row, and cards that replace an exhibit's
-// screen.
+// screen. The menu is in menu.stet.
 import extra/tui { Frame, Run, Style }
+import ./gallery { Exhibit, MenuKey }
 import ./instances { InstanceId, ScreenSize }
 
 pub const heading_style = Style { bold: true, color: :yellow }
@@ -29,8 +30,49 @@ pub fn Picture.frame(self, terminal_size: (Int, Int)) -> Frame {
   frame
 }
 
+pub fn welcome(exhibit: Exhibit, take body: Frame) -> Picture {
+  Picture { body, title: exhibit.name, hint: invitation(exhibit) }
+}
+
+pub fn tour(exhibit: Exhibit, index: Size, take body: Frame) -> Picture {
+  title = "{exhibit.name} - demonstration: {exhibit.tours[index].name}"
+  Picture { body, title, hint: invitation(exhibit) }
+}
+
+fn invitation(exhibit: Exhibit) -> Text {
+  if exhibit.keep_first_key { "Start typing to begin" } else { "Press any key to begin" }
+}
+
+pub fn session(exhibit: Exhibit, take body: Frame, menu_key: MenuKey, has_ended: Bool) -> Picture {
+  restart_hint = if has_ended { "Press Enter to start again.  " } else { "" }
+  hint = "{restart_hint}{menu_key.label}: finish or change exhibit"
+  Picture { body, title: exhibit.name, hint }
+}
+
+// Something of the host's own, such as the menu or the warning, in place of the exhibit's screen.
+pub fn cover(exhibit: Exhibit, take body: Frame) -> Picture {
+  Picture { body, title: exhibit.name }
+}
+
+pub fn not_ready(exhibit: Exhibit, size: ScreenSize) -> Picture {
+  cover(exhibit, card(size, exhibit.name, "This exhibit isn't ready yet."))
+}
+
+// The warning hides the whole screen, since whoever sees it may be the next visitor.
+pub fn warning_card(size: ScreenSize, time_left: Duration) -> Frame {
+  seconds = time_left.micros().ceil_div(1s.micros()).with_noun("second", "seconds")
+  message = """
+    Press 1 to carry on with your own visit.
+    Press 2 to start a new visit.
+
+    Otherwise this exhibit starts afresh in {seconds}.
+    """
+
+  card(size, "Are you still there?", message)
+}
+
 // Returns a screen with just this text in its middle.
-pub fn card(size: ScreenSize, heading: Str, message: Str) -> Frame {
+fn card(size: ScreenSize, heading: Str, message: Str) -> Frame {
   runs = [Run { text: "{heading}\n\n", style: heading_style }, Run { text: message }]
 
   var rows = tui.wrap(runs, size.columns)
