@@ -4,6 +4,7 @@ import children { Children }
 import extra/tui
 import ./attention { Attention, Pace, WordCount, is_time_to_read }
 import ./bay { Bay }
+import ./controls { Step }
 import ./gallery { Gallery, MenuKey }
 import ./instances { Instance, InstanceId, Processes, ScreenSize }
 import ./keyboard { is_visible_character }
@@ -225,8 +226,9 @@ pub fn Host.press(edit self, key: tui.Event, now: MonotonicTime) {
   // visit or is dropped outside one.
   claim if old @stage is :visit(earlier) and (old self).is_left_unanswered_by(key, now) {
     @stage is :visit(visit)
-      and identical(visit.instance, earlier.instance)
-      and visit.verdict == :asking(@pace.warning)
+      and visit.has_same_screen(earlier)
+      and visit.sight() is :warning(_, time_left)
+      and time_left == @pace.warning
       and visit.attention.differs_only_by_key(earlier.attention, now)
       and visit.marked == earlier.marked
   } else if (old self).entered_row(key, now) is some(:finish) {
@@ -235,7 +237,7 @@ pub fn Host.press(edit self, key: tui.Event, now: MonotonicTime) {
     identical(@stage, old @stage)
   } else {
     @stage is :visit(visit)
-      and visit.verdict is :reading
+      and visit.sight() is not :warning(_, _)
       and visit.attention.warned_at is none
       and visit.attention.last_key == now
       and visit.attention.last_use == now
@@ -380,54 +382,43 @@ pub fn Host.press(edit self, key: tui.Event, now: MonotonicTime) {
         and key is :key(:enter, _))
   }
 
-  is_last_screen = @stage is :visit(visit) and visit.is_at_last_screen()
-  if @repeats.note_key(key, is_last_screen, now) {
-    if edit @stage is :visit(visit) { visit.drop_key(@processes, key, now) }
-    return
+  sight = if @stage is :visit(visit) { some(visit.sight()) } else { none }
+  meant = match sight {
+    none => controls.first_key(key, @menu_key, @bays[@current].standby, now)
+    some(shown) => controls.key_in_visit(key, shown, @menu_key, @bays, now)
   }
 
-  was_hidden = @is_session_hidden()
-  match edit @stage {
-    :welcome(_) | :tour(_) => @press_first_key(key, now)
-    :visit(visit) if visit.is_restart(key, now) => {
-      @begin_visit(key, now)
-      @repeats.watch(key, now)
+  is_dropped = @repeats.note_key(key, sight, meant, now)
+  action = if is_dropped { meant.when_dropped(sight) } else { meant }
+  match action {
+    :ignore => {}
+    :begin_visit(first_step) => {
+      @begin_visit(now)
+      if first_step is some(step) { @take_step(key, step, now) }
     }
-    :visit(visit) => match visit.chosen_row(key) {
-      some(:finish) => @move_on(now)
-      some(:exhibit(index)) if @bays[index].can_be_chosen() => {
-        @current = index
-        @begin_visit(key, now)
-      }
-      else => visit.press(edit @processes, key, @menu_key, @bays.size, now)
+    :carry_on(step) => @take_step(key, step, now)
+    :start_again => @begin_visit(now)
+    :choose(exhibit) => {
+      @current = exhibit
+      @begin_visit(now)
     }
-  }
-
-  if was_hidden and not @is_session_hidden() { @repeats.watch(key, now) }
-}
-
-fn Host.is_session_hidden(self) -> Bool { @stage is :visit(visit) and visit.is_hidden() }
-
-// The character was aimed at the exhibit on show, so no other gets it. Nor does a copy that's still
-// loading, which might take it for the answer to anything.
-fn Host.press_first_key(edit self, key: tui.Event, now: MonotonicTime) {
-  on_show = @bays[@current].standby
-  is_kept =
-    on_show.exhibit.keep_first_key and is_visible_character(key) and on_show.is_at_welcome(now)
-
-  @begin_visit(key, now)
-  if is_kept and edit @stage is :visit(visit) {
-    visit.press(edit @processes, key, @menu_key, @bays.size, now)
+    :finish => @move_on(now)
   }
 }
 
-fn Host.begin_visit(edit self, key: tui.Event, now: MonotonicTime) {
+fn Host.take_step(edit self, key: tui.Event, step: Step, now: MonotonicTime) {
+  proved require @stage is :visit(_) and (step is not :restart_countdown or @is_warning())
+
+  if edit @stage is :visit(visit) { visit.press(edit @processes, key, step, now) }
+}
+
+fn Host.begin_visit(edit self, now: MonotonicTime) {
   if not @bays[@current].standby.has_reached_welcome() {
     @current = @next_working_bay() else @current
   }
 
   instance = @bays[@current].standby.hand_over(edit @processes, now)
-  @set_stage(:visit(Visit.new(instance, @pace, @menu_key.matches(key), now)))
+  @set_stage(:visit(Visit.new(instance, @pace, now)))
 }
 
 // Does whatever has become due. Call it before each `picture`.
@@ -521,7 +512,7 @@ pub fn Host.advance(edit self, now: MonotonicTime) {
 // A menu behind its warning has no words, or a resize could add some and withdraw the warning.
 fn Host.menu_words(self) -> WordCount {
   :visit(visit) = @stage else return 0
-  marked = visit.shown_row() else return 0
+  :menu(marked) = visit.sight() else return 0
   reading.count_words(@menu_frame(marked).text())
 }
 
@@ -565,8 +556,11 @@ fn Host.next_working_bay(self) -> Size? {
 pub fn Host.scene(self) -> Scene {
   match @stage {
     :welcome(_) | :tour(_) => :unattended
-    :visit(visit) if not visit.is_hidden() => :session(visit.instance.id)
-    :visit(visit) => if visit.verdict is :reading { :menu } else { :warning }
+    :visit(visit) => match visit.sight() {
+      :session | :last_screen => :session(visit.instance.id)
+      :menu(_) => :menu
+      :warning(_, _) => :warning
+    }
   }
 }
 
@@ -600,12 +594,11 @@ pub fn Host.picture(self) -> Picture {
     :welcome(_) => @welcome_picture()
     :tour(showing) if showing.is_loading() => @welcome_picture()
     :tour(showing) => view.tour(exhibit, showing.tour, showing.instance.frame())
-    :visit(visit) if visit.shown_row() is some(row) => view.cover(exhibit, @menu_frame(row))
-    :visit(visit) => match visit.verdict {
-      :reading =>
-        view.session(exhibit, visit.instance.frame(), @menu_key, visit.has_program_ended())
-      :asking(time_left) => view.cover(exhibit, view.warning_card(@processes.size, time_left))
-      :gone => view.cover(exhibit, view.warning_card(@processes.size, 0s))
+    :visit(visit) => match visit.sight() {
+      :session => view.session(exhibit, visit.instance.frame(), @menu_key)
+      :last_screen => view.last_screen(exhibit, visit.instance.frame(), @menu_key)
+      :menu(marked) => view.cover(exhibit, @menu_frame(marked))
+      :warning(_, time_left) => view.cover(exhibit, view.warning_card(@processes.size, time_left))
     }
   }
 }

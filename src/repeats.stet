@@ -1,6 +1,7 @@
 // Catches a key that's pressed twice, or held down, after it has answered the warning, closed the
 // menu, or ended or restarted a program. It was aimed at a screen that has gone.
 import extra/tui
+import ./controls { Action, Sight }
 
 const quiet_time = 700ms
 
@@ -22,27 +23,24 @@ pub spec fn Repeats.is_doubled_enter(self, key: tui.Event, now: MonotonicTime) -
 
 pub fn Repeats.new() -> Repeats { Repeats {} }
 
-pub fn Repeats.watch(edit self, key: tui.Event, now: MonotonicTime) {
-  @watched = Press { key, time: now }
-}
-
-// Call this for every key. It returns whether to drop it. `is_last_screen` says that the visitor is
-// looking at a program that has ended.
+// Call this for every key, with what it's meant to do. It returns whether to drop it. `sight` is
+// none outside a visit.
 pub fn Repeats.note_key(
   edit self,
   key: tui.Event,
-  is_last_screen: Bool,
+  sight: Sight?,
+  meant: Action,
   now: MonotonicTime,
 ) -> Bool {
   claim result
     == ((old self).is_repeat(key, now)
-      or (is_last_screen and (old self).is_doubled_enter(key, now)))
+      or (sight is some(:last_screen) and (old self).is_doubled_enter(key, now)))
 
   is_enter = key is :key(:enter, _)
   is_repeat = @watched is some(last) and last.key == key and now - last.time < quiet_time
   is_doubled_enter = is_enter and @last_enter is some(time) and now - time < quiet_time
-  is_dropped = is_repeat or (is_last_screen and is_doubled_enter)
-  if is_dropped { @watch(key, now) } else { @watched = none }
+  is_dropped = is_repeat or (sight is some(:last_screen) and is_doubled_enter)
+  @watched = if is_dropped or meant.dismisses_screen() { Press { key, time: now } } else { none }
   @last_enter = if is_enter { now } else { none }
   is_dropped
 }

@@ -1,12 +1,15 @@
 const start = MonotonicTime.distant_past()
 
-// Watches 1, and returns which of these keys are dropped. Each comes with the time since the last.
+const typing = Action.carry_on(:type_key)
+
+// Answers a warning with 1, and returns which of these keys are then dropped. Each comes with the
+// time since the last.
 fn dropped_after_one(presses: [(Duration, Char)]) -> List<Bool> {
   var repeats = Repeats.new(), now = start, dropped = List<Bool>()
-  repeats.watch(:key(:char('1'), :plain), now)
+  _ = repeats.note_key(:key(:char('1'), :plain), Sight.warning(now, 3s), :carry_on(:go_back), now)
   for (delay, char) in presses {
     now += delay
-    dropped.push(repeats.note_key(:key(:char(char), :plain), false, now))
+    dropped.push(repeats.note_key(:key(:char(char), :plain), Sight.session, typing, now))
   }
 
   dropped
@@ -22,17 +25,17 @@ test "another key ends the dropping, and isn't dropped itself" {
 }
 
 test "a second Enter is dropped only on a last screen, and only for 0.7 seconds" {
-  is_last_screen = each(false, true)
+  (sight, meant) = each((Sight.session, typing), (Sight.last_screen, Action.start_again))
   delay = each(699ms, 700ms)
   var repeats = Repeats.new()
-  expect not repeats.note_key(:key(:enter, :plain), false, start)
-  expect repeats.note_key(:key(:enter, each(:plain, :alt)), is_last_screen, start + delay)
-    == (is_last_screen and delay == 699ms)
+  expect not repeats.note_key(:key(:enter, :plain), Sight.session, typing, start)
+  expect repeats.note_key(:key(:enter, each(:plain, :alt)), sight, meant, start + delay)
+    == (sight is :last_screen and delay == 699ms)
 }
 
 test "an Enter isn't doubled if another key came between" {
   var repeats = Repeats.new()
   for key in [tui.Key.enter, :char('x'), :enter] {
-    expect not repeats.note_key(:key(key, :plain), true, start)
+    expect not repeats.note_key(:key(key, :plain), Sight.last_screen, typing, start)
   }
 }

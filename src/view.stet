@@ -43,11 +43,15 @@ fn invitation(exhibit: Exhibit) -> Text {
   if exhibit.keep_first_key { "Start typing to begin" } else { "Press any key to begin" }
 }
 
-pub fn session(exhibit: Exhibit, take body: Frame, menu_key: MenuKey, has_ended: Bool) -> Picture {
-  restart_hint = if has_ended { "Press Enter to start again.  " } else { "" }
-  hint = "{restart_hint}{menu_key.label}: finish or change exhibit"
-  Picture { body, title: exhibit.name, hint }
+pub fn session(exhibit: Exhibit, take body: Frame, menu_key: MenuKey) -> Picture {
+  Picture { body, title: exhibit.name, hint: menu_hint(menu_key) }
 }
+
+pub fn last_screen(exhibit: Exhibit, take body: Frame, menu_key: MenuKey) -> Picture {
+  Picture { body, title: exhibit.name, hint: "Press Enter to start again.  {menu_hint(menu_key)}" }
+}
+
+fn menu_hint(menu_key: MenuKey) -> Text { "{menu_key.label}: finish or change exhibit" }
 
 // Something of the host's own, such as the menu or the warning, in place of the exhibit's screen.
 pub fn cover(exhibit: Exhibit, take body: Frame) -> Picture {

@@ -1,128 +1,77 @@
 // One visitor's session with an exhibit.
 import extra/tui
 import ./attention { Attention, Pace, Page, Verdict, WordCount }
-import ./gallery { MenuKey }
+import ./controls { Sight, Step }
 import ./instances { Instance, Processes, Report }
 import ./menu { Row }
 import ./reading { SeenText }
 
-// A key that comes sooner than this after the warning appears was aimed at the exhibit.
-const reaction_time = 1s
-
 pub type Visit {
   pub readonly instance: Instance,
-  pub readonly verdict: Verdict = :reading,
   pub readonly attention: Attention,
   // The menu's marked row, for as long as the menu or its warning is up.
-  pub readonly marked: Row?,
+  pub readonly marked: Row? = none,
+  // The countdown as of the last key or `judge`. It's read only while the warning is up.
+  time_left: Duration = 0s,
   seen: SeenText,
 }
   claim @instance.id.typist == :visitor
-  // The verdict decides what's drawn, so a warning is never timed while the exhibit is on show.
-  claim (@verdict is :reading) == (@attention.warned_at is none)
 
-pub fn Visit.new(take instance: Instance, pace: Pace, has_menu: Bool, now: MonotonicTime) -> Visit {
-  proved require instance.id.typist == :visitor and instance.is_untouched
-
-  Visit {
-    instance,
-    attention: Attention.new(pace, now),
-    marked: if has_menu { :back } else { none },
-    seen: SeenText.new(),
-  }
+// Whether the session's screen, and what counts as new on it, are as they were.
+pub spec fn Visit.has_same_screen(self, earlier: Visit) -> Bool {
+  identical(@instance, earlier.instance) and identical(@seen, earlier.seen)
 }
 
-// No key at the warning or in the menu is passed on, and nor is the menu key.
+pub fn Visit.new(take instance: Instance, pace: Pace, now: MonotonicTime) -> Visit {
+  proved require instance.id.typist == :visitor and instance.is_untouched
+
+  Visit { instance, attention: Attention.new(pace, now), seen: SeenText.new() }
+}
+
+// What the visitor is looking at. Both what's drawn and what a key does follow from this.
+pub fn Visit.sight(self) -> Sight {
+  // A warning is never timed while the exhibit or the menu is on show.
+  claim (result is :warning(_, _)) == (@attention.warned_at is not none)
+
+  if @attention.warned_at is some(since) { return :warning(since, @time_left) }
+  if @marked is some(row) { return :menu(row) }
+  if @instance.exit is none { :session } else { :last_screen }
+}
+
+// Takes the step that this key stands for.
 pub fn Visit.press(
   edit self,
   edit processes: Processes,
   key: tui.Event,
-  menu_key: MenuKey,
-  exhibit_count: Size,
+  step: Step,
   now: MonotonicTime,
 ) {
+  proved require if step is :restart_countdown { @attention.warned_at is not none }
   claim @attention.last_key == now
-  claim if old @verdict is :reading or key is :key(:char('1'), :plain) {
-    @verdict is :reading and @attention.last_use == now and @attention.warned_at is none
+  claim if step is :restart_countdown {
+    // So the key can't withdraw the warning.
+    @has_same_screen(old self)
   } else {
-    // The screen and what counts as new on it stay the same, so the key can't withdraw the warning.
-    identical(@instance, old @instance) and identical(@seen, old @seen)
+    @attention.last_use == now and @attention.warned_at is none
   }
 
-  if @verdict is not :reading { return @press_at_warning(processes, key, now) }
-  if @marked is some(row) {
-    match key {
-      :key(:up, :plain) => @marked = row.above()
-      :key(:down, :plain) => @marked = row.below(exhibit_count)
-      :key(:enter, :plain) if row is :back => @uncover(processes)
-      :key(:escape, :plain) => @uncover(processes)
-      else => {}
+  match step {
+    :type_key => @instance.press(edit processes, :visitor, key)
+    :show_menu(marked) => @marked = marked
+    :go_back => {
+      @marked = none
+      @instance.fit(processes)
     }
-  } else if menu_key.matches(key) {
-    @marked = :back
-  } else {
-    @instance.press(edit processes, :visitor, key)
+    :restart_allowance => {}
+    :restart_countdown => {
+      @attention.note_presence(now)
+      @time_left = @attention.pace.warning
+      return
+    }
   }
 
-  @restart_allowance(now)
-}
-
-// A dropped key shows that someone is there. It gets past a warning no more than it would
-// otherwise.
-pub fn Visit.drop_key(edit self, processes: Processes, key: tui.Event, now: MonotonicTime) {
-  if @verdict is not :reading { return @press_at_warning(processes, key, now) }
-  @restart_allowance(now)
-}
-
-// Only 1 brings the session back, since any other key may be the next visitor's.
-fn Visit.press_at_warning(edit self, processes: Processes, key: tui.Event, now: MonotonicTime) {
-  proved require @verdict is not :reading
-
-  if key is :key(:char('1'), :plain) {
-    @uncover(processes)
-    @restart_allowance(now)
-  } else {
-    @attention.note_presence(now)
-    @verdict = :asking(@attention.pace.warning)
-  }
-}
-
-fn Visit.uncover(edit self, processes: Processes) {
-  @marked = none
-  @instance.fit(processes)
-}
-
-fn Visit.restart_allowance(edit self, now: MonotonicTime) {
-  @verdict = :reading
   @attention.note_use(now)
   @seen = SeenText.new()
-}
-
-pub fn Visit.is_hidden(self) -> Bool { @verdict is not :reading or @marked is not none }
-
-// The marked row, if the menu is on screen.
-pub fn Visit.shown_row(self) -> Row? {
-  if @verdict is :reading { @marked } else { none }
-}
-
-// The row that this key chooses. It's for the host to end the visit.
-pub fn Visit.chosen_row(self, key: tui.Event) -> Row? {
-  if key is :key(:enter, :plain) { @shown_row() } else { none }
-}
-
-pub fn Visit.has_program_ended(self) -> Bool { @instance.exit is not none }
-
-pub fn Visit.is_at_last_screen(self) -> Bool { @has_program_ended() and not @is_hidden() }
-
-// Whether this key asks for a new visit.
-pub fn Visit.is_restart(self, key: tui.Event, now: MonotonicTime) -> Bool {
-  if @attention.warned_at is some(warned) {
-    return key is :key(:char('2'), :plain) and now - warned >= reaction_time
-  }
-
-  // Only Enter restarts a program that has ended. If any key did, the rest of a name that was being
-  // typed as it crashed would go into the new copy.
-  @is_at_last_screen() and key is :key(:enter, _)
 }
 
 // What the next `judge` will find on the screen. It's for claims.
@@ -142,14 +91,21 @@ pub fn Visit.judge(
   menu_words: WordCount,
   now: MonotonicTime,
 ) -> Verdict {
-  claim @instance.id == old @instance.id and @verdict == result
+  claim @instance.id == old @instance.id
+  claim if @sight() is :warning(_, time_left) {
+    result == :asking(time_left) or (result is :gone and time_left == 0s)
+  } else {
+    result is :reading
+  }
+
   claim if result is :gone { (old @attention).has_ignored_warning(now) }
 
-  was_hidden = @is_hidden()
+  was_hidden = @sight().hides_session()
   page = if @marked is none { @seen.measure(@instance.text(), now) } else { menu_page(menu_words) }
-  @verdict = @attention.judge(page, now)
-  if was_hidden and not @is_hidden() { @instance.fit(processes) }
-  @verdict
+  verdict = @attention.judge(page, now)
+  @time_left = if verdict is :asking(time_left) { time_left } else { 0s }
+  if was_hidden { @fit(processes) }
+  verdict
 }
 
 pub fn Visit.receive(edit self, edit processes: Processes, report: Report) {
@@ -159,7 +115,7 @@ pub fn Visit.receive(edit self, edit processes: Processes, report: Report) {
 // A hidden session is fitted only as it comes back. Otherwise its words would be wrapped or drawn
 // again, pass for new text and withdraw the warning.
 pub fn Visit.fit(edit self, processes: Processes) {
-  if not @is_hidden() { @instance.fit(processes) }
+  if not @sight().hides_session() { @instance.fit(processes) }
 }
 
 pub fn Visit.end(take self, edit processes: Processes) { processes.kill(take @instance) }
