@@ -1,5 +1,8 @@
 // Decides what's on the terminal. The exhibits take turns, each with its welcome screen and then
 // one of its tours, until a visitor presses a key.
+//
+// This file has the host's state, and the claims that all its methods keep. In host/, keys.stet
+// takes a key, turns.stet lets time pass and picture.stet says what's shown.
 import children { Children }
 import extra/tui
 import ./attention { Attention, Pace, WordCount, is_time_to_read }
@@ -15,7 +18,7 @@ import ./showing { Showing }
 import ./view { Picture, Scene }
 import ./visit { Visit }
 
-part host/keys, host/picture, host/terms, host/turns
+part host/key_rules, host/keys, host/picture, host/terms, host/turns
 
 type Stage = welcome(since: MonotonicTime) | tour(Showing) | visit(Visit)
 
