@@ -30,6 +30,7 @@ None.
 - Exhibits take turns, with 3 seconds of welcome screen and then one tour. One that has no tours
   left shows its welcome screen for 20 seconds. One that isn't ready is skipped.
 - A tour types a key about every 150 ms, and its last screen stays for 2 seconds.
+- Any exit after a tour's welcome screen is a crash, except one with code 0 after its last key.
 - A tour whose copy never gets to the welcome screen, because it can't be started, exits or hangs,
   is logged as skipped. The exhibit's welcome screen stays for 20 seconds before each new try.
 
